@@ -1,0 +1,82 @@
+// The subjects by which the Matriarch remembers the land.
+import unicode
+
+// `samples` are the words that a distant waterhole may show. None of them has a second subject, so
+// they never give a crossing away.
+pub table Subject | title: Str    | samples: Str {
+  trees           | "Trees"       | "oak willow twig acorn birch sapling"
+  luggage         | "Luggage"     | "duffel satchel valise backpack holdall carry-on"
+  dogs            | "Dogs"        | "poodle kennel beagle leash woof terrier"
+  sea_life        | "Sea life"    | "squid walrus lobster dolphin oyster cod"
+  mail            | "Mail"        | "envelope parcel postcard courier sender pen-pal"
+  birds           | "Birds"       | "sparrow owl wren plumage heron chirp"
+  body            | "The body"    | "ankle liver thigh lung chin wrist"
+  music           | "Music"       | "melody cello tempo choir oboe sonata"
+  money           | "Money"       | "dollar wage loan debt budget cash"
+  computers       | "Computers"   | "laptop pixel modem software login cursor"
+  cards           | "Cards"       | "joker rummy canasta whist croupier cribbage"
+  cars            | "Cars"        | "sedan wiper gearbox hubcap airbag bumper"
+  ships           | "Ships"       | "yacht keel galleon rudder ferry canoe"
+  cooking         | "Cooking"     | "simmer ladle recipe oven saute wok"
+  clothes         | "Clothes"     | "trousers scarf blouse denim sweater mitten"
+  tools           | "Tools"       | "pliers chisel wrench crowbar lathe trowel"
+  weather         | "Weather"     | "fog thunder sleet humid blizzard gale"
+  space           | "Space"       | "comet galaxy nebula planet asteroid eclipse"
+  law             | "The law"     | "jury verdict felony alibi attorney witness"
+  theater         | "Theater"     | "matinee usher rehearse mime audition playbill"
+  books           | "Books"       | "chapter novel author preface sequel glossary"
+  sports          | "Sports"      | "umpire stadium referee hockey trophy athlete"
+  houses          | "Houses"      | "attic porch chimney cellar hallway balcony"
+  royalty         | "Royalty"     | "throne duchess scepter palace tiara reign"
+  math            | "Math"        | "algebra fraction theorem equation decimal cosine"
+  electricity     | "Electricity" | "volt ampere watt ohm dynamo diode"
+  insects         | "Insects"     | "wasp moth larva termite gnat aphid"
+  farms           | "Farms"       | "tractor barn harvest silo hay pasture"
+  army            | "The army"    | "sergeant platoon barracks infantry cadet grenade"
+  rivers          | "Rivers"      | "estuary rapids weir meander upstream eddy"
+}
+
+// What else a player might fairly call each subject.
+table other_names(subject: Subject) -> Str {
+  :trees       => "forest wood woodland forestry"
+  :luggage     => "bag baggage suitcase travel packing"
+  :dogs        => "puppy puppies canine hound"
+  :sea_life    => "sea sealife ocean marine fish seafood aquatic"
+  :mail        => "post postal postage letter"
+  :birds       => "avian fowl birdlife"
+  :body        => "body bodies anatomy"
+  :music       => "musical instrument orchestra song"
+  :money       => "finance bank banking currency economics"
+  :computers   => "computing tech technology internet pc"
+  :cards       => "poker casino gambling"
+  :cars        => "auto automobile vehicle driving motoring"
+  :ships       => "boat boating sailing nautical vessel"
+  :cooking     => "cook cookery kitchen food baking"
+  :clothes     => "clothing fashion garment apparel"
+  :tools       => "workshop hardware diy carpentry woodwork toolbox"
+  :weather     => "climate storm meteorology"
+  :space       => "astronomy universe cosmos star"
+  :law         => "law legal court courtroom crime justice trial"
+  :theater     => "theatre stage drama acting play"
+  :books       => "literature reading writing library publishing"
+  :sports      => "athletics sporting"
+  :houses      => "home building housing room architecture"
+  :royalty     => "royal monarch monarchy king queen nobility"
+  :math        => "mathematics arithmetic geometry number"
+  :electricity => "electric electrical electronics power circuit"
+  :insects     => "bug minibeast entomology"
+  :farms       => "farming agriculture farmyard"
+  :army        => "army armies military soldier war warfare"
+  :rivers      => "stream waterway"
+}
+
+// A guess is right if it uses one of the subject's names, as "dog breeds" does. It may have three
+// words at most, so that reciting every subject at once doesn't work.
+pub fn Subject.is_called(self, guess: Str) -> Bool {
+  phrase = unicode.lower(unicode.trim(guess))
+  words = phrase.words().list()
+  names = "{@title.lower_ascii().replace(" ", "")} {other_names(self)}"
+  words.size <= 3 and names.words().list().any(name => words.any(word => is_same_noun(word, name)))
+}
+
+fn is_same_noun(a: Str, b: Str) -> Bool { a == b or "{a}s" == b or a == "{b}s" }
