@@ -1,0 +1,24 @@
+import ./terrain { Terrain, Trail, Waterhole }
+
+pub const trees = 0
+pub const luggage = 1
+pub const dogs = 2
+pub const river = 3
+
+// The way round by luggage takes 4 days. The straight trail to dogs gets there a day too late.
+pub fn small_terrain() -> Terrain {
+  Terrain {
+    waterholes: [
+      Waterhole { subject: :trees, last_day: 2 },
+      Waterhole { subject: :luggage, last_day: 3 },
+      Waterhole { subject: :dogs, last_day: 2 },
+      Waterhole { subject: :rivers, last_day: 0 },
+    ],
+    trails: [
+      Trail { a: trees, b: luggage, days: 1 },
+      Trail { a: trees, b: dogs, days: 3 },
+      Trail { a: dogs, b: luggage, days: 1 },
+      Trail { a: dogs, b: river, days: 2 },
+    ],
+  }
+}

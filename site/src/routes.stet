@@ -1,0 +1,157 @@
+// What makes a route open, and the search that finds the quickest one.
+import ./lexicon { is_listed, shared_words }
+import ./terrain { Crossing, Terrain, longest_trail, season_days }
+
+const latest_arrival = season_days + longest_trail
+
+// Says that `route` takes a herd from `at` to the river by `deadline`. It follows the trails, finds
+// water at every stop, and crosses each time on an unspent word that's listed under both subjects.
+pub spec fn is_open(
+  terrain: Terrain,
+  at: Int,
+  day: Int,
+  spent: [Text],
+  route: [Crossing],
+  deadline: Int,
+) -> Bool {
+  if day > deadline or not terrain.has_place(at) { return false }
+  if at == terrain.river() { return route.is_empty() }
+  next = route.first() else return false
+  days = terrain.trail_days(at, next.to) else return false
+
+  day <= terrain.waterholes[at].last_day
+    and is_listed(next.word, terrain.subject(at))
+    and is_listed(next.word, terrain.subject(next.to))
+    and not spent.has(next.word)
+    and is_open(terrain, next.to, day + days, spent + [next.word], route[1..], deadline)
+}
+
+pub data Plan { route: List<Crossing>, arrival: Int }
+
+// Returns the open route that reaches the river soonest, or none if no route is open.
+pub fn quickest(terrain: Terrain, at: Int, day: Int, spent: [Text]) -> Plan? {
+  claim if result is some(plan) { is_open(terrain, at, day, spent, plan.route, plan.arrival) }
+  claim every route: List<Crossing> {
+    every deadline: Int {
+      if is_open(terrain, at, day, spent, route, deadline) {
+        result is some(plan) and plan.arrival <= deadline
+      }
+    }
+  }
+
+  for arrival in day..=max(day, latest_arrival) {
+    invariant every route: List<Crossing> {
+      every deadline: Int {
+        if is_open(terrain, at, day, spent, route, deadline) { deadline >= arrival }
+      }
+    }
+
+    if search(terrain, at, day, spent, arrival) is some(route) { return Plan { route, arrival } }
+  }
+
+  prove every route: List<Crossing> {
+    every deadline: Int { not is_open(terrain, at, day, spent, route, deadline) }
+  } by {
+    ends_with_the_season(terrain, at, day, spent, route, deadline)
+  }
+
+  none
+}
+
+fn search(terrain: Terrain, at: Int, day: Int, spent: [Text], deadline: Int) -> List<Crossing>? {
+  claim if result is some(route) { is_open(terrain, at, day, spent, route, deadline) }
+  claim if result is none {
+    every route: List<Crossing> { not is_open(terrain, at, day, spent, route, deadline) }
+  }
+
+  if day > deadline or not terrain.has_water(at, day) { return none }
+  if at == terrain.river() { return [] }
+
+  for to in 0..terrain.waterholes.size {
+    invariant every route: List<Crossing> {
+      if is_open(terrain, at, day, spent, route, deadline) { route[0].to >= to }
+    }
+
+    days = terrain.trail_days(at, to) else continue
+
+    // If the herd couldn't go on even after a free crossing, there's no need to try each word.
+    if search(terrain, to, day + days, spent, deadline) is none {
+      prove every route: List<Crossing> {
+        if is_open(terrain, at, day, spent, route, deadline) { route[0].to != to }
+      } by {
+        open_with_fewer_spent(
+          terrain,
+          to,
+          day + days,
+          spent,
+          spent + [route[0].word],
+          route[1..],
+          deadline,
+        )
+      }
+
+      continue
+    }
+
+    words = shared_words(terrain.subject(at), terrain.subject(to))
+    for tried, word in words {
+      invariant every route: List<Crossing> {
+        if is_open(terrain, at, day, spent, route, deadline) and route[0].to == to {
+          not words[..tried].has(route[0].word)
+        }
+      }
+
+      if spent.has(word) { continue }
+      if search(terrain, to, day + days, spent + [word], deadline) is some(rest) {
+        return [Crossing { to, word }] + rest
+      }
+    }
+  }
+
+  none
+}
+
+proof fn open_with_fewer_spent(
+  terrain: Terrain,
+  at: Int,
+  day: Int,
+  fewer: [Text],
+  spent: [Text],
+  route: [Crossing],
+  deadline: Int,
+) {
+  require every word in fewer { spent.has(word) }
+  claim if is_open(terrain, at, day, spent, route, deadline) {
+    is_open(terrain, at, day, fewer, route, deadline)
+  }
+
+  if route.first() is some(next) and terrain.trail_days(at, next.to) is some(days) {
+    open_with_fewer_spent(
+      terrain,
+      next.to,
+      day + days,
+      fewer + [next.word],
+      spent + [next.word],
+      route[1..],
+      deadline,
+    )
+  }
+}
+
+// Every pool is dry by the end of the season, so the search needn't look past it.
+proof fn ends_with_the_season(
+  terrain: Terrain,
+  at: Int,
+  day: Int,
+  spent: [Text],
+  route: [Crossing],
+  deadline: Int,
+) {
+  claim if is_open(terrain, at, day, spent, route, deadline) {
+    is_open(terrain, at, day, spent, route, max(day, latest_arrival))
+  }
+
+  if route.first() is some(next) and terrain.trail_days(at, next.to) is some(days) {
+    ends_with_the_season(terrain, next.to, day + days, spent + [next.word], route[1..], deadline)
+  }
+}
