@@ -1,3 +1,4 @@
+import ./land { Land }
 import ./terrain { Terrain, Trail, Waterhole }
 
 pub const trees = 0
@@ -22,3 +23,5 @@ pub fn small_terrain() -> Terrain {
     ],
   }
 }
+
+pub fn small_land() -> Land { Land.from_terrain(small_terrain()) else panic("no route") }

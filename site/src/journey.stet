@@ -1,0 +1,95 @@
+// One walk across a land, and the rule that decides each crossing.
+import ./land { Land }
+import ./lexicon { is_listed }
+import ./routes { Plan, is_open }
+import ./terrain { Crossing, start }
+
+pub type Refusal = journey_over | no_trail | not_listed | already_used
+pub type Stage = walking | arrived | stranded
+
+// `stops` begins at the start, and `spent[i]` took the herd from `stops[i]` to `stops[i + 1]`.
+pub type Journey {
+  pub readonly land: Land,
+  pub readonly at: Int = start,
+  pub readonly day: Int = 0,
+  pub readonly stops: List<Int> = [start],
+  pub readonly spent: List<Text> = [],
+}
+  // Each word works once.
+  claim every later in 0..@spent.size {
+    every earlier in 0..later { @spent[earlier] != @spent[later] }
+  }
+  // The herd never got anywhere on a word that doesn't belong to both ends of its trail.
+  claim @stops.size == @spent.size + 1 and @stops.last() == @at
+  claim every i in 0..@spent.size {
+    is_listed(@spent[i], @land.terrain.subject(@stops[i]))
+      and is_listed(@spent[i], @land.terrain.subject(@stops[i + 1]))
+  }
+
+pub fn Journey.new(land: Land) -> Journey { Journey { land } }
+
+pub fn Journey.stage(self) -> Stage {
+  if not @land.terrain.has_water(@at, @day) { return :stranded }
+  if @at == @land.terrain.river() { :arrived } else { :walking }
+}
+
+// Water plays no part in this rule. A herd may walk to a dry pool, and is stranded there.
+pub fn Journey.cross(edit self, to: Int, word: Str) {
+  spec terrain = old @land.terrain
+  spec trail = terrain.trail_days(old @at, to)
+  claim succeeds
+    == (old @stage() == :walking
+      and trail is not none
+      and is_listed(word, terrain.subject(old @at))
+      and is_listed(word, terrain.subject(to))
+      and not old @spent.has(word))
+  claim if fails { identical(self, old self) }
+  claim if succeeds and trail is some(days) {
+    @at == to and @day == old @day + days and @spent == old @spent + [word]
+  }
+
+  claim identical(@land, old @land)
+
+  if @stage() != :walking { fail Refusal.journey_over }
+  days = @land.terrain.trail_days(@at, to) else fail Refusal.no_trail
+  (here, there) = (@land.terrain.subject(@at), @land.terrain.subject(to))
+  if not is_listed(word, here) or not is_listed(word, there) { fail Refusal.not_listed }
+  if @spent.has(word) { fail Refusal.already_used }
+
+  @at = to
+  @day += days
+  @stops.push(to)
+  @spent.push(word)
+}
+
+// Makes each crossing in turn, and fails at the first that's refused.
+pub fn Journey.follow(edit self, route: [Crossing]) {
+  // A route that's called open really can be walked, and ends at the river in time.
+  claim every deadline: Int {
+    if is_open(old @land.terrain, old @at, old @day, old @spent, route, deadline) {
+      succeeds and @stage() == :arrived and @day <= deadline
+    }
+  }
+
+  next = route.first() else return
+  @cross(next.to, next.word)
+  @follow(route[1..])
+}
+
+// The route that a hint points along.
+pub fn Journey.way_on(self) -> Plan? {
+  claim if result is some(plan) {
+    is_open(@land.terrain, @at, @day, @spent, plan.route, plan.arrival)
+  }
+
+  // Nobody is told to give up while there's still a way.
+  claim if result is none {
+    every route: List<Crossing> {
+      every deadline: Int {
+        not is_open(@land.terrain, @at, @day, @spent, route, deadline)
+      }
+    }
+  }
+
+  routes.quickest(@land.terrain, @at, @day, @spent)
+}
