@@ -40,7 +40,12 @@ pub fn shared_words(a: Subject, b: Subject) -> List<Text> {
     if is_listed(word, a) and is_listed(word, b) { result.has(word) }
   }
 
-  entries.filter(entry => entry.is_under(a) and is_listed(entry.word, b)).map(entry => entry.word)
+  under_b = words_under(b)
+  words_under(a).filter(word => under_b.has(word))
+}
+
+fn words_under(subject: Subject) -> List<Text> {
+  entries.filter(entry => entry.is_under(subject)).map(entry => entry.word)
 }
 
 pub fn senses(word: Str) -> List<Sense> {
