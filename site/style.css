@@ -16,7 +16,7 @@
   --hint: #6a3aa0;
 }
 
-body { background: var(--paper); color: var(--ink) }
+body, .page { background: var(--paper); color: var(--ink) }
 
 @media (prefers-reduced-motion: reduce) {
   * { animation: none !important; transition: none !important }

@@ -57,7 +57,6 @@ pub view Scenery(terrain: Terrain, day: Int) {
     </g>
     <Acacia x={105} y={290} size={1.0}/>
     <Acacia x={100} y={795} size={1.3}/>
-    <Acacia x={1185} y={330} size={0.7}/>
     <Acacia x={965} y={805} size={0.85}/>
   </g>
 }

@@ -1,0 +1,29 @@
+// One trail on the map.
+import ./play
+import ./terrain { Trail, Waterhole }
+import ./wording { days, place_name }
+
+// The longer a trail takes, the more it winds. It bends equally each way, so it always passes
+// through the point halfway between its ends.
+fn winding_path(from: Waterhole, to: Waterhole, length: Int) -> Text {
+  (dx, dy) = (to.x - from.x, to.y - from.y)
+  bend_x = from.x + dx / 4 - dy * length / 20
+  bend_y = from.y + dy / 4 + dx * length / 20
+  "M{from.x} {from.y}Q{bend_x} {bend_y} {from.x + dx / 2} {from.y + dy / 2}T{to.x} {to.y}"
+}
+
+pub view TrailLine(trail: Trail) {
+  live from = play.terrain.waterholes[trail.a]
+  live to = play.terrain.waterholes[trail.b]
+  live path = winding_path(@from, @to, trail.days)
+  live ends = "{place_name(play.game, trail.a)} to {place_name(play.game, trail.b)}"
+
+  <g class="trail" role="img" aria-label="{@ends}: {days(trail.days)}">
+    <path class="dust" d={@path}/>
+    <path class="steps" d={@path}/>
+    <g transform="translate({(@from.x + @to.x) / 2} {(@from.y + @to.y) / 2})">
+      <circle r="14"/>
+      <text y="6">"{trail.days}"</text>
+    </g>
+  </g>
+}
