@@ -18,6 +18,15 @@
 
 body, .page { background: var(--paper); color: var(--ink) }
 
+h2 { font: 700 1.35rem var(--font-heading); outline: none }
+
+/* A field with its button, and the line under them that says what went wrong. */
+.entry { display: flex; gap: 0.5rem }
+.entry input { flex: 1; min-width: 0; background: white; font-size: 1.1rem; letter-spacing: 0.08em; text-transform: uppercase }
+.entry > * { height: 2.75rem }
+.mistake { color: var(--rust); overflow-wrap: anywhere }
+.mistake:empty { position: absolute }
+
 @media (prefers-reduced-motion: reduce) {
   * { animation: none !important; transition: none !important }
 }

@@ -19,5 +19,5 @@ test "the map gives each pool's water and each trail's length" {
   tab = open_tab("/")
   expect tab.texts(css(".pool .left"))[..3] == ["2 days left", "3 days left", "1 day left"]
   expect tab.texts(css("#pool-8 .left")) == ["never dries"]
-  expect tab.texts(css(".trail text")).join(" ") == "1 1 2 2 2 2 1 2 3 3 1 2 2"
+  expect tab.texts(css(".trail .days")).join(" ") == "1 1 2 2 2 2 1 2 3 3 1 2 2"
 }

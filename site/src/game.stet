@@ -1,6 +1,7 @@
 // A journey, together with what the player has learned on it.
 import ./journey { Journey }
 import ./land { Land }
+import ./lexicon { normalize }
 import ./terrain { start }
 
 // `named` has the places whose subjects are shown.
@@ -10,4 +11,10 @@ pub type Game { pub readonly journey: Journey, pub readonly named: Set<Int> }
 pub fn Game.new(land: Land) -> Game {
   near = land.terrain.neighbors(start) + [start, land.terrain.river()]
   Game { journey: Journey(land), named: Set.of(near) }
+}
+
+// The herd learns a place's subject by getting there.
+pub fn Game.cross(edit self, to: Int, typed: Str) {
+  @journey.cross(to, normalize(typed))
+  @named.add(to)
 }

@@ -2,7 +2,7 @@
 import ./land { Land }
 import ./lexicon { is_listed }
 import ./routes { Plan, is_open }
-import ./terrain { Crossing, start }
+import ./terrain { Crossing, Trail, start }
 
 pub type Refusal = journey_over | no_trail | not_listed | already_used
 pub type Stage = walking | arrived | stranded
@@ -31,6 +31,19 @@ pub fn Journey.new(land: Land) -> Journey { Journey { land } }
 pub fn Journey.stage(self) -> Stage {
   if not @land.terrain.has_water(@at, @day) { return :stranded }
   if @at == @land.terrain.river() { :arrived } else { :walking }
+}
+
+// Says whether a trail leads to `place`, and there'd be water at the end of it.
+pub fn Journey.would_find_water(self, place: Int) -> Bool {
+  @land.terrain.trail_days(@at, place) is some(days) and @land.terrain.has_water(place, @day + days)
+}
+
+pub fn Journey.last_word_on(self, trail: Trail) -> Text? {
+  for i, word in reverse @spent {
+    if trail.joins(@stops[i], @stops[i + 1]) { return word }
+  }
+
+  none
 }
 
 // Water plays no part in this rule. A herd may walk to a dry pool, and is stranded there.

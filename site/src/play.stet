@@ -2,8 +2,26 @@
 import ./game { Game }
 import ./generator { generate }
 import ./seasons { LandId }
+import ./wording
 
 pub var game = Game(generate(LandId {}))
 
+// The waterhole that the player is looking at.
+pub var chosen: Int? = none
+
+// What the Matriarch said last.
+pub var remark: Text = wording.situation(@game)
+
 pub live journey = @game.journey
 pub live terrain = @journey.land.terrain
+
+pub fn choose(place: Int?) {
+  if @journey.stage() != :walking { return }
+  @chosen = if place == @journey.at { none } else { place }
+}
+
+pub fn cross(to: Int, typed: Str) {
+  @game.cross(to, typed)
+  @chosen = none
+  @remark = wording.situation(@game)
+}

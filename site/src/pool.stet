@@ -23,9 +23,15 @@ pub view Pool(place: Int) {
     class.low={not @is_river and @days_left <= 1}
     class.river={@is_river}
     transform="translate({@hole.x} {@hole.y})"
-    role="img"
+    class.chosen={play.chosen == place}
+    role="button"
+    tabindex="0"
+    on.click={play.choose(place)}
+    on.keydown.enter.prevent={play.choose(place)}
+    on.keydown.space.prevent={play.choose(place)}
     aria-label="{place_name(play.game, place)}: {@water}"
   >
+    <path class="halo" d={outline} transform="scale(1.14 1.2)"/>
     <path class="mud" d={outline}/>
     if not @is_river {
       <path class="cracks" d={cracks}/>

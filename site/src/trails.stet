@@ -17,13 +17,22 @@ pub view TrailLine(trail: Trail) {
   live to = play.terrain.waterholes[trail.b]
   live path = winding_path(@from, @to, trail.days)
   live ends = "{place_name(play.game, trail.a)} to {place_name(play.game, trail.b)}"
+  live is_chosen = play.chosen is some(place) and trail.joins(play.journey.at, place)
+  live word = play.journey.last_word_on(trail)
 
-  <g class="trail" role="img" aria-label="{@ends}: {days(trail.days)}">
+  <g
+    class="trail"
+    class.chosen={@is_chosen}
+    class.walked={@word is not none}
+    role="img"
+    aria-label="{@ends}: {days(trail.days)}"
+  >
     <path class="dust" d={@path}/>
     <path class="steps" d={@path}/>
     <g transform="translate({(@from.x + @to.x) / 2} {(@from.y + @to.y) / 2})">
       <circle r="14"/>
-      <text y="6">"{trail.days}"</text>
+      <text class="days" y="6">"{trail.days}"</text>
+      if @word is some(word) { <text class="word" y="-20">{word.upper_ascii()}</text> }
     </g>
   </g>
 }

@@ -1,5 +1,7 @@
 // The page's sentences about a game. None of them may give away a subject that's still hidden.
 import ./game { Game }
+import ./journey { Refusal }
+import ./lexicon { is_listed, normalize, shared_words }
 
 pub fn days(count: Int) -> Text { count.with_noun("day", "days") }
 
@@ -14,4 +16,63 @@ pub fn water_left(game: Game, place: Int) -> Text {
   if place == terrain.river() { return "never dries" }
   left = terrain.waterholes[place].last_day - game.journey.day
   if left < 0 { "dry" } else if left == 0 { "last day" } else { "{days(left)} left" }
+}
+
+// Gives "T _ _ _ _" for "trunk".
+pub fn blanks(word: Str) -> Text {
+  word.first_bytes(1).upper_ascii() + " _".repeat(word.size - 1)
+}
+
+pub fn outlook(game: Game, place: Int) -> Text {
+  journey = game.journey
+  length = journey.land.terrain.trail_days(journey.at, place) else return "No trail from here"
+  if place == journey.land.terrain.river() { return "{days(length)} to the river" }
+  water = if journey.would_find_water(place) { "water" } else { "dry" }
+  "{days(length)} away, {water} when we arrive"
+}
+
+pub fn situation(game: Game) -> Text {
+  journey = game.journey
+  spent = journey.spent.last()
+    else return "I remember each waterhole as a subject. Give me a word that belongs to two, and I will walk between them. We must reach the river before the pools dry."
+  (word, here) = (spent.upper_ascii(), place_name(game, journey.at))
+  match journey.stage() {
+    :arrived => "{word}! Smell that, little ones? It is the river."
+    :stranded => "{word} was a good word, but there is only dust here."
+    :walking if journey.way_on() is none =>
+      "{word} brought us to water, but I know no way from here to the river in time."
+    :walking => "{word}! Yes, that is the way. I remember this place: {here}."
+  }
+}
+
+pub fn refusal(game: Game, to: Int, typed: Str, reason: Refusal) -> Text {
+  word = normalize(typed)
+  match reason {
+    :journey_over => "This journey is over."
+    :no_trail => "No trail leads there from here."
+    :already_used => "{word.upper_ascii()} is spent. Each word works once."
+    :not_listed => why_not_listed(game, to, word)
+  }
+}
+
+fn why_not_listed(game: Game, to: Int, word: Str) -> Text {
+  terrain = game.journey.land.terrain
+  (here, there) = (terrain.subject(game.journey.at), terrain.subject(to))
+  near = here.title.lower_ascii()
+  far: Text = if game.named.has(to) { there.title.lower_ascii() } else { "the far waterhole" }
+  shown = word.upper_ascii()
+
+  if is_listed(word, here) {
+    return "She knows {shown} under {near}, but not under {far}."
+  }
+
+  if is_listed(word, there) {
+    return "She knows {shown} under {far}, but not under {near}."
+  }
+
+  if word.strip_suffix("s") is some(singular) and shared_words(here, there).has(singular) {
+    return "Nearly! Try it without the S."
+  }
+
+  "{shown} isn’t one of her double meanings for either place."
 }

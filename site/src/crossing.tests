@@ -1,0 +1,80 @@
+import test_tabs { css, open_tab }
+import ./player { army, dogs, farms, luggage, pick, ships, text_of, trees, walk }
+
+with test_tabs
+
+test "a word of both subjects moves the herd, and the pools dry as it walks" {
+  tab = open_tab("/")
+  tab.click(css("#trail-to-{luggage}"))
+  expect tab.is_focused("A word that belongs to both")
+  expect text_of(tab, ".overlap p") == "Trees | Luggage"
+  expect text_of(tab, ".footprints li") == "B _ _ | C _ _ _ | K _ _ | T _ _ _ _"
+  tab.type("A word that belongs to both", " Trunk ")
+  tab.click("Walk")
+
+  expect text_of(tab, "#day") == "Day 1"
+  expect text_of(tab, "#remark") == "TRUNK! Yes, that is the way. I remember this place: Luggage."
+  expect tab.attribute(css(".trail.walked"), "aria-label") == "Trees to Luggage: 1 day"
+  expect tab.texts(css(".pool .left"))[..3] == ["1 day left", "2 days left", "last day"]
+
+  walk(tab, army, "kit")
+  expect text_of(tab, "#day") == "Day 3"
+  expect text_of(tab, ".pool.dry .title") == "Trees | Dogs"
+  expect text_of(tab, "#pool-{army} .title") == "The army"
+  expect text_of(tab, ".trail .word") == "TRUNK | KIT"
+  expect text_of(tab, ".choice b") == "Luggage | galleon, ferry, canoe | silo, harvest, tractor"
+  expect tab.texts(css(".choice small")) == [
+    "2 days away, dry when we arrive",
+    "1 day away, water when we arrive",
+    "2 days away, water when we arrive",
+  ]
+}
+
+test "a wrong word is explained, and costs no time" {
+  tab = open_tab("/")
+  for (word, reply) in [
+    ("  ", ""),
+    ("bark", "She knows BARK under trees, but not under luggage."),
+    ("tag", "She knows TAG under luggage, but not under trees."),
+    ("seal", "SEAL isn’t one of her double meanings for either place."),
+    ("trunks", "Nearly! Try it without the S."),
+  ] {
+    walk(tab, luggage, word)
+    expect text_of(tab, "#word-mistake") == reply
+    expect text_of(tab, "#day") == "Day 0"
+  }
+}
+
+test "a spent word is crossed out, and refused" {
+  tab = open_tab("/")
+  walk(tab, luggage, "trunk")
+  walk(tab, trees, "TRUNK")
+  expect text_of(tab, "#word-mistake") == "TRUNK is spent. Each word works once."
+  expect text_of(tab, ".footprints del") == "TRUNK"
+  expect text_of(tab, "#day") == "Day 1"
+}
+
+test "a wrong word doesn't give away a hidden subject" {
+  tab = open_tab("/")
+  walk(tab, luggage, "trunk")
+  walk(tab, ships, "anchor")
+  expect text_of(tab, "#word-mistake")
+    == "She knows ANCHOR under the far waterhole, but not under luggage."
+  expect tab.count(css(".footprints")) == 0 and not tab.screen().lower_ascii().contains("ships")
+}
+
+test "a half-typed word and its mistake don't follow the player to another trail" {
+  tab = open_tab("/")
+  walk(tab, luggage, "bark")
+  tab.type("A word that belongs to both", "tru")
+  pick(tab, dogs)
+  expect tab.value("A word that belongs to both") == "" and text_of(tab, "#word-mistake") == ""
+  tab.press("escape")
+  expect tab.is_visible("Where next?")
+}
+
+test "a waterhole with no trail from here takes no word" {
+  tab = open_tab("/")
+  tab.press_in(css("#pool-{farms}"), "enter")
+  expect text_of(tab, "#outlook") == "No trail from here" and tab.count(css("#word")) == 0
+}

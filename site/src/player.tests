@@ -1,0 +1,23 @@
+// Steps for the page tests, which play the first land. Its quickest route takes 7 days, by luggage,
+// army and farms. Houses is a dead end, and money is dry before anyone can get there.
+import test_tabs { BrowserTab, css }
+
+pub const trees = 0
+pub const luggage = 1
+pub const dogs = 2
+pub const army = 3
+pub const ships = 4
+pub const houses = 5
+pub const farms = 6
+pub const money = 7
+pub const river = 8
+
+pub fn pick(tab: BrowserTab, place: Int) { tab.click(css("#pool-{place}")) }
+
+pub fn walk(tab: BrowserTab, place: Int, word: Str) {
+  pick(tab, place)
+  tab.type("A word that belongs to both", word)
+  tab.press("enter")
+}
+
+pub fn text_of(tab: BrowserTab, selector: Str) -> Text { tab.texts(css(selector)).join(" | ") }
