@@ -18,3 +18,17 @@ pub fn Game.cross(edit self, to: Int, typed: Str) {
   @journey.cross(to, normalize(typed))
   @named.add(to)
 }
+
+// Returns whether the guess was right.
+pub fn Game.guess(edit self, place: Int, typed: Str) -> Bool {
+  // A wrong guess uncovers nothing, and a right one uncovers only its own waterhole.
+  claim every other: Int {
+    @named.has(other) == (old @named.has(other) or (result and other == place))
+  }
+
+  claim identical(@journey, old @journey)
+
+  is_right = @journey.land.terrain.subject(place).is_called(typed)
+  if is_right { @named.add(place) }
+  is_right
+}

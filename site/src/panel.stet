@@ -1,9 +1,10 @@
 // The column beside the map, where the Matriarch speaks and the player answers.
 import icons { Icon }
 import ./crossing { CrossingForm, TrailChoices }
+import ./guessing { GuessForm }
 import ./herd { Elephant }
 import ./play
-import ./wording { outlook }
+import ./wording { outlook, place_name }
 
 pub view Panel() {
   <aside>
@@ -29,13 +30,16 @@ view Matriarch() {
 }
 
 view Destination(place: Int) {
+  live is_neighbor = play.terrain.trail_days(play.journey.at, place) is not none
+
   <section class="stack" on.keydown.escape={play.choose(none)}>
     <div class="row">
-      <button class="link" on.click={play.choose(none)}>
+      <button id="all-trails" class="link" on.click={play.choose(none)}>
         <Icon name={icons.chevron_left}/>"All trails"
       </button>
       <small id="outlook" class="end">{outlook(play.game, place)}</small>
     </div>
-    if play.terrain.trail_days(play.journey.at, place) is not none { <CrossingForm to={place}/> }
+    if @is_neighbor { <CrossingForm to={place}/> } else { <h2>{place_name(play.game, place)}</h2> }
+    if not play.game.named.has(place) { <GuessForm place={place} is_neighbor={@is_neighbor}/> }
   </section>
 }

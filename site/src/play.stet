@@ -25,3 +25,10 @@ pub fn cross(to: Int, typed: Str) {
   @chosen = none
   @remark = wording.situation(@game)
 }
+
+// Returns whether the guess was right.
+pub fn guess(place: Int, typed: Str) -> Bool {
+  if not @game.guess(place, typed) { return false }
+  @remark = "{wording.place_name(@game, place)}, of course! It all comes back to me."
+  true
+}

@@ -20,4 +20,10 @@ pub fn walk(tab: BrowserTab, place: Int, word: Str) {
   tab.press("enter")
 }
 
+pub fn guess(tab: BrowserTab, place: Int, subject: Str) {
+  pick(tab, place)
+  tab.type("What is this waterhole’s subject?", subject)
+  tab.press("enter")
+}
+
 pub fn text_of(tab: BrowserTab, selector: Str) -> Text { tab.texts(css(selector)).join(" | ") }
