@@ -2,10 +2,30 @@
 import ./journey { Journey }
 import ./land { Land }
 import ./lexicon { normalize }
-import ./terrain { start }
+import ./routes { Plan, is_open }
+import ./terrain { Crossing, start }
+
+// Each hint at one waterhole tells more than the last.
+pub type HintDepth = direction | riddle | answer
+pub data Hint { plan: Plan, depth: HintDepth }
+
+pub fn Hint.next_crossing(self) -> Crossing { @plan.route[0] }
 
 // `named` has the places whose subjects are shown.
-pub type Game { pub readonly journey: Journey, pub readonly named: Set<Int> }
+pub type Game {
+  pub readonly journey: Journey,
+  pub readonly named: Set<Int>,
+  pub readonly hint: Hint? = none,
+  pub readonly was_helped: Bool = false,
+}
+  // For as long as a hint is showing, it points along a route that's still open.
+  claim if @hint is some(hint) {
+    not hint.plan.route.is_empty()
+      and is_open(
+        @journey.land.terrain, @journey.at, @journey.day, @journey.spent, hint.plan.route,
+        hint.plan.arrival,
+      )
+  }
 
 // Only the start, its neighbors and the river are known at first.
 pub fn Game.new(land: Land) -> Game {
@@ -17,6 +37,7 @@ pub fn Game.new(land: Land) -> Game {
 pub fn Game.cross(edit self, to: Int, typed: Str) {
   @journey.cross(to, normalize(typed))
   @named.add(to)
+  @hint = none
 }
 
 // Returns whether the guess was right.
@@ -31,4 +52,31 @@ pub fn Game.guess(edit self, place: Int, typed: Str) -> Bool {
   is_right = @journey.land.terrain.subject(place).is_called(typed)
   if is_right { @named.add(place) }
   is_right
+}
+
+pub fn Game.ask_for_hint(edit self) {
+  // A herd that's still walking gets a hint whenever any route is open.
+  claim every route: List<Crossing> {
+    every deadline: Int {
+      if not route.is_empty()
+          and is_open(
+            @journey.land.terrain, @journey.at, @journey.day, @journey.spent, route, deadline,
+          ) {
+        @hint is not none
+      }
+    }
+  }
+
+  claim identical(@journey, old @journey)
+
+  plan = @journey.way_on() else return
+  if plan.route.is_empty() { return }
+  depth: HintDepth = match @hint?.depth {
+    none => :direction
+    some(:direction) => :riddle
+    else => :answer
+  }
+
+  @hint = Hint { plan, depth }
+  @was_helped = true
 }

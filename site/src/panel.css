@@ -9,6 +9,7 @@ aside {
   box-shadow: 0 0 1.5rem #33202a44;
 }
 
+#hint { color: var(--hint) }
 .stack { --gap: 0.75rem }
 .matriarch { display: grid; grid-template-columns: 4rem 1fr; gap: 0.75rem; align-items: start }
 .matriarch svg { display: block; width: 100%; border-radius: 50%; background: var(--gold) }
@@ -18,6 +19,7 @@ aside {
   padding: 0.7rem 0.9rem;
   border-radius: 4px 16px 16px;
   background: var(--sand);
+  white-space: pre-line;
   font: italic 1.08rem/1.35 var(--font-heading);
 }
 

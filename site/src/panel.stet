@@ -14,6 +14,9 @@ pub view Panel() {
     } else if play.journey.stage() == :walking {
       <TrailChoices/>
     }
+    <div class="row">
+      if play.journey.stage() == :walking and not play.is_cut_off { <HintButton/> }
+    </div>
   </aside>
 }
 
@@ -42,4 +45,20 @@ view Destination(place: Int) {
     if @is_neighbor { <CrossingForm to={place}/> } else { <h2>{place_name(play.game, place)}</h2> }
     if not play.game.named.has(place) { <GuessForm place={place} is_neighbor={@is_neighbor}/> }
   </section>
+}
+
+view HintButton() {
+  fn ask() {
+    play.ask_for_hint()
+    Window.focus("word")
+  }
+
+  <button id="hint" on.click={ask()}>
+    <Icon name={icons.lightbulb}/>
+    match play.game.hint?.depth {
+      none => "Hint: which way?"
+      some(:direction) => "Hint: a riddle"
+      else => "Hint: the word"
+    }
+  </button>
 }

@@ -14,6 +14,7 @@ pub var remark: Text = wording.situation(@game)
 
 pub live journey = @game.journey
 pub live terrain = @journey.land.terrain
+pub live is_cut_off = @journey.way_on() is none
 
 pub fn choose(place: Int?) {
   if @journey.stage() != :walking { return }
@@ -31,4 +32,11 @@ pub fn guess(place: Int, typed: Str) -> Bool {
   if not @game.guess(place, typed) { return false }
   @remark = "{wording.place_name(@game, place)}, of course! It all comes back to me."
   true
+}
+
+pub fn ask_for_hint() {
+  @game.ask_for_hint()
+  hint = @game.hint else return
+  @chosen = hint.next_crossing().to
+  @remark = wording.advice(@game, hint)
 }

@@ -18,11 +18,14 @@ pub view TrailLine(trail: Trail) {
   live path = winding_path(@from, @to, trail.days)
   live ends = "{place_name(play.game, trail.a)} to {place_name(play.game, trail.b)}"
   live is_chosen = play.chosen is some(place) and trail.joins(play.journey.at, place)
+  live is_hinted =
+    play.game.hint is some(hint) and trail.joins(play.journey.at, hint.next_crossing().to)
   live word = play.journey.last_word_on(trail)
 
   <g
     class="trail"
     class.chosen={@is_chosen}
+    class.hinted={@is_hinted}
     class.walked={@word is not none}
     role="img"
     aria-label="{@ends}: {days(trail.days)}"

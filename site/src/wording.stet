@@ -1,5 +1,5 @@
 // The page's sentences about a game. None of them may give away a subject that's still hidden.
-import ./game { Game }
+import ./game { Game, Hint }
 import ./journey { Refusal }
 import ./lexicon { is_listed, normalize, shared_words }
 
@@ -43,6 +43,21 @@ pub fn situation(game: Game) -> Text {
       "{word} brought us to water, but I know no way from here to the river in time."
     :walking => "{word}! Yes, that is the way. I remember this place: {here}."
   }
+}
+
+pub fn advice(game: Game, hint: Hint) -> Text {
+  next = hint.next_crossing()
+  match hint.depth {
+    :direction => "Head for “{place_name(game, next.to)}”. That way we can reach the river on day {hint.plan.arrival}."
+    :riddle => "Here: {meaning_at(game, game.journey.at, next.word)}\nThere: {meaning_at(game, next.to, next.word)}\n{blanks(next.word)}"
+    :answer => "Ah, I have it. The word is {next.word.upper_ascii()}."
+  }
+}
+
+// The word has to be one that's listed under the place's subject.
+pub fn meaning_at(game: Game, place: Int, word: Str) -> Text {
+  lexicon.meaning(word, game.journey.land.terrain.subject(place))
+    else panic("the word isn't listed")
 }
 
 pub fn refusal(game: Game, to: Int, typed: Str, reason: Refusal) -> Text {

@@ -1,0 +1,33 @@
+import test_tabs { css, open_tab }
+import ./player { dogs, houses, text_of, walk }
+
+with test_tabs
+
+test "hints give the way, then a riddle, then a word that works" {
+  tab = open_tab("/")
+  tab.click("Hint: which way?")
+  expect text_of(tab, "#remark") == "Head for “Luggage”. That way we can reach the river on day 7."
+  expect tab.attribute(css(".trail.hinted"), "aria-label") == "Trees to Luggage: 1 day"
+  tab.click("Hint: a riddle")
+  expect text_of(tab, "#remark")
+    == "Here: an evergreen for hedges There: what a hat travels in B _ _"
+  tab.click("Hint: the word")
+  expect text_of(tab, "#remark") == "Ah, I have it. The word is BOX."
+
+  tab.type("A word that belongs to both", "box")
+  tab.press("enter")
+  expect text_of(tab, "#day") == "Day 1"
+  expect tab.count(css(".trail.hinted")) == 0 and tab.is_visible("Hint: which way?")
+}
+
+test "a hint passes over a dead end, and there's none to give from one" {
+  tab = open_tab("/")
+  walk(tab, dogs, "bark")
+  tab.click(css("#hint"))
+  expect text_of(tab, "#remark")
+    == "Head for “galleon, ferry, canoe”. That way we can reach the river on day 8."
+  walk(tab, houses, "coat")
+  expect text_of(tab, "#remark")
+    == "COAT brought us to water, but I know no way from here to the river in time."
+  expect tab.count(css("#hint")) == 0
+}
