@@ -80,3 +80,20 @@ pub fn Game.ask_for_hint(edit self) {
   @hint = Hint { plan, depth }
   @was_helped = true
 }
+
+// Goes back to day 0. An elephant never forgets, so the places that were named stay named.
+pub fn Game.restarted(self) -> Game { Game { journey: Journey(@journey.land), named: @named } }
+
+pub table Star | title: Str {
+  arrived      | "Reached the river"
+  quickest     | "By the quickest route"
+  unaided      | "Without a hint"
+}
+
+pub fn Game.stars(self) -> List<Star> {
+  if @journey.stage() != :arrived { return [] }
+  var earned: List<Star> = [:arrived]
+  if @journey.day == @journey.land.best.arrival { earned.push(:quickest) }
+  if not @was_helped { earned.push(:unaided) }
+  earned
+}

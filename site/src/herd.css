@@ -15,3 +15,15 @@
   25% { rotate: 16deg }
   75% { rotate: -16deg }
 }
+
+.spray {
+  fill: none;
+  stroke: #f0fdff;
+  stroke-width: 5;
+  stroke-linecap: round;
+  stroke-dasharray: 1 13;
+  animation: shower 0.3s linear infinite, appear 0.5s 1.5s backwards;
+}
+
+@keyframes shower { to { stroke-dashoffset: -14 } }
+@keyframes appear { from { opacity: 0 } }

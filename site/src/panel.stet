@@ -1,8 +1,10 @@
 // The column beside the map, where the Matriarch speaks and the player answers.
 import icons { Icon }
 import ./crossing { CrossingForm, TrailChoices }
+import ./ending { Arrival }
 import ./guessing { GuessForm }
 import ./herd { Elephant }
+import ./journal { Journal }
 import ./play
 import ./wording { outlook, place_name }
 
@@ -13,10 +15,13 @@ pub view Panel() {
       <Destination key={place} place={place}/>
     } else if play.journey.stage() == :walking {
       <TrailChoices/>
+    } else if play.journey.stage() == :arrived {
+      <Arrival/>
+    } else {
+      <h2 tabindex="-1" autofocus>"The herd is stranded"</h2>
     }
-    <div class="row">
-      if play.journey.stage() == :walking and not play.is_cut_off { <HintButton/> }
-    </div>
+    <Actions/>
+    <Journal/>
   </aside>
 }
 
@@ -45,6 +50,20 @@ view Destination(place: Int) {
     if @is_neighbor { <CrossingForm to={place}/> } else { <h2>{place_name(play.game, place)}</h2> }
     if not play.game.named.has(place) { <GuessForm place={place} is_neighbor={@is_neighbor}/> }
   </section>
+}
+
+view Actions() {
+  <div class="row">
+    if play.journey.stage() == :walking and not play.is_cut_off { <HintButton/> }
+    if play.journey.day > 0 {
+      <button
+        class={if play.is_cut_off { "primary" } else { "ghost" }}
+        on.click={play.start_over()}
+      >
+        <Icon name={icons.rotate_ccw}/>"Start over"
+      </button>
+    }
+  </div>
 }
 
 view HintButton() {

@@ -23,8 +23,7 @@ pub fn choose(place: Int?) {
 
 pub fn cross(to: Int, typed: Str) {
   @game.cross(to, typed)
-  @chosen = none
-  @remark = wording.situation(@game)
+  look_around()
 }
 
 // Returns whether the guess was right.
@@ -39,4 +38,14 @@ pub fn ask_for_hint() {
   hint = @game.hint else return
   @chosen = hint.next_crossing().to
   @remark = wording.advice(@game, hint)
+}
+
+pub fn start_over() {
+  @game = @game.restarted()
+  look_around()
+}
+
+fn look_around() {
+  @chosen = none
+  @remark = wording.situation(@game)
 }

@@ -20,6 +20,13 @@ pub fn walk(tab: BrowserTab, place: Int, word: Str) {
   tab.press("enter")
 }
 
+pub fn walk_quickest_route(tab: BrowserTab) {
+  walk(tab, luggage, "trunk")
+  walk(tab, army, "kit")
+  walk(tab, farms, "field")
+  walk(tab, river, "fork")
+}
+
 pub fn guess(tab: BrowserTab, place: Int, subject: Str) {
   pick(tab, place)
   tab.type("What is this waterhole’s subject?", subject)

@@ -1,0 +1,25 @@
+// What the panel shows once the herd has reached the river.
+import icons { Icon }
+import ./game { Star }
+import ./play
+import ./wording { days }
+
+pub view Arrival() {
+  live earned = play.game.stars()
+
+  <section class="stack">
+    <h2 tabindex="-1" autofocus>"The river, in {days(play.journey.day)}"</h2>
+    <ul class="stars">
+      for star in Star.all {
+        <li class.earned={@earned.has(star)}>
+          <Icon class="star" name={icons.star}/>
+          if not @earned.has(star) { <span class="sr-only">"Not earned: "</span> }
+          {star.title}
+        </li>
+      }
+    </ul>
+    if not @earned.has(:quickest) {
+      <p>"It can be done in {days(play.journey.land.best.arrival)}."</p>
+    }
+  </section>
+}

@@ -1,0 +1,52 @@
+import test_tabs { css, open_tab }
+import ./player {
+  army, dogs, farms, luggage, money, pick, river, ships, text_of, walk, walk_quickest_route,
+}
+
+with test_tabs
+
+test "the quickest route with no hint earns three stars" {
+  tab = open_tab("/")
+  walk_quickest_route(tab)
+  expect tab.is_focused(css("h2", text: "The river, in 7 days"))
+  expect tab.count(css(".earned")) == 3
+  expect text_of(tab, ".journal h3") == "TRUNK | KIT | FIELD | FORK"
+  expect tab.texts(css(".journal p"))[2..4]
+    == ["Luggage: a bag for shaving things", "The army: a soldier's equipment"]
+  pick(tab, farms)
+  expect tab.count(css("#word")) == 0 and tab.count(css("#hint")) == 0
+}
+
+test "a slower route loses a star" {
+  tab = open_tab("/")
+  for (place, word) in [(dogs, "bark"), (ships, "dock"), (farms, "steer"), (river, "run")] {
+    walk(tab, place, word)
+  }
+
+  expect tab.is_visible("The river, in 8 days") and tab.is_visible("It can be done in 7 days.")
+  expect text_of(tab, ".earned") == "Reached the river | Without a hint"
+}
+
+test "a hint loses a star" {
+  tab = open_tab("/")
+  tab.click(css("#hint"))
+  walk_quickest_route(tab)
+  expect text_of(tab, ".earned") == "Reached the river | By the quickest route"
+}
+
+test "a herd is warned of a dry pool, is stranded there, and starts over with what it learned" {
+  tab = open_tab("/")
+  walk(tab, luggage, "trunk")
+  walk(tab, ships, "hold")
+  pick(tab, money)
+  expect text_of(tab, ".alert") == "That pool will be dry. The herd would be stranded."
+  tab.type("A word that belongs to both", "float")
+  tab.click("Walk anyway")
+  expect tab.is_visible("The herd is stranded") and tab.count(css(".earned")) == 0
+
+  tab.click("Start over")
+  expect text_of(tab, "#day") == "Day 0" and tab.count(css(".pool.dry, .journal li, .walked")) == 0
+  expect text_of(tab, ".pool .title") == "Trees | Luggage | Dogs | Ships | Money | Rivers"
+  walk(tab, luggage, "trunk")
+  expect text_of(tab, "#day") == "Day 1"
+}
