@@ -18,6 +18,9 @@
 
 body, .page { background: var(--paper); color: var(--ink) }
 
+button:not(.primary, .ghost, .link, .plain) { background: var(--sand) }
+button:not(.primary, .ghost, .link, .plain):hover { background: var(--gold) }
+
 h2 { font: 700 1.35rem var(--font-heading); outline: none }
 
 /* A field with its button, and the line under them that says what went wrong. */

@@ -29,6 +29,7 @@
   justify-items: center;
   flex: 0 0 56%;
   min-height: 7rem;
+  margin: 0;
   padding: 0.5rem 13%;
   border-radius: 50%;
   background: #f7d98d;
