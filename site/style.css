@@ -16,7 +16,7 @@
   --hint: #6a3aa0;
 }
 
-body, .page { background: var(--paper); color: var(--ink) }
+body, .page, dialog { background: var(--paper); color: var(--ink) }
 
 button:not(.primary, .ghost, .link, .plain) { background: var(--sand) }
 button:not(.primary, .ghost, .link, .plain):hover { background: var(--gold) }

@@ -1,12 +1,24 @@
+import icons { Icon }
+import ./atlas { Atlas }
 import ./map { LandMap }
 import ./panel { Panel }
+import ./play
 
 view Page() {
+  var shows_atlas = false
+
   <div class="page light">
-    <header><h1>"The Matriarch’s " <em>"Double Meanings"</em></h1></header>
-    <main>
+    <header>
+      <h1>"The Matriarch’s " <em>"Double Meanings"</em></h1>
+      <button id="atlas" class="ghost" on.click={@shows_atlas = true}>
+        <Icon name={icons.map}/>
+        <span>"{play.land_id.season.title}, land {play.land_id.number}"</span>
+      </button>
+    </header>
+    <main key={play.land_id}>
       <div class="land"><LandMap/></div>
       <Panel/>
     </main>
+    if @shows_atlas { <Atlas on.close={@shows_atlas = false}/> }
   </div>
 }

@@ -55,6 +55,10 @@ view Destination(place: Int) {
 view Actions() {
   <div class="row">
     if play.journey.stage() == :walking and not play.is_cut_off { <HintButton/> }
+    if play.journey.stage() == :arrived {
+      <button class="primary" on.click={play.set_out(play.land_id.next())}>"Next land"</button>
+      if play.land_id.harder() is some(id) { <button on.click={play.set_out(id)}>"Harder"</button> }
+    }
     if play.journey.day > 0 {
       <button
         class={if play.is_cut_off { "primary" } else { "ghost" }}

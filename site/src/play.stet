@@ -4,7 +4,8 @@ import ./generator { generate }
 import ./seasons { LandId }
 import ./wording
 
-pub var game = Game(generate(LandId {}))
+pub var land_id = LandId {}
+pub var game = Game(generate(@land_id))
 
 // The waterhole that the player is looking at.
 pub var chosen: Int? = none
@@ -42,6 +43,12 @@ pub fn ask_for_hint() {
 
 pub fn start_over() {
   @game = @game.restarted()
+  look_around()
+}
+
+pub fn set_out(id: LandId) {
+  @land_id = id
+  @game = Game(generate(id))
   look_around()
 }
 

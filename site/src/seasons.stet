@@ -29,3 +29,7 @@ pub data LandId { season: Season = :early, number: LandNumber = 1 }
 LandId is Json
 
 pub fn LandId.next(self) -> LandId { LandId { season: @season, number: @number % land_count + 1 } }
+
+pub fn LandId.harder(self) -> LandId? {
+  LandId { season: try Season.all.get(Int(@season) + 1), number: @number }
+}
