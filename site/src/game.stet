@@ -27,10 +27,12 @@ pub type Game {
       )
   }
 
-// Only the start, its neighbors and the river are known at first.
-pub fn Game.new(land: Land) -> Game {
-  near = land.terrain.neighbors(start) + [start, land.terrain.river()]
-  Game { journey: Journey(land), named: Set.of(near) }
+pub fn Game.new(land: Land) -> Game { Game.resumed(Journey(land), [], false) }
+
+// The start's neighbors, the river and the herd's own stops need no guessing.
+pub fn Game.resumed(take journey: Journey, named: [Int], was_helped: Bool) -> Game {
+  near = journey.land.terrain.neighbors(start) + [journey.land.terrain.river()] + journey.stops
+  Game { journey, named: Set.of(near + named), was_helped }
 }
 
 // The herd learns a place's subject by getting there.

@@ -1,11 +1,16 @@
 // The game that's being played.
+import storage
+import ./bookmark { Bookmark }
 import ./game { Game }
 import ./generator { generate }
 import ./seasons { LandId }
 import ./wording
 
-pub var land_id = LandId {}
-pub var game = Game(generate(@land_id))
+// Each tab plays its own game, and the one that moved last is the one that's kept.
+live saved = storage.slot("journey", Bookmark {})
+
+pub var land_id = @saved.value.land
+pub var game = @saved.value.resume()
 
 // The waterhole that the player is looking at.
 pub var chosen: Int? = none
@@ -24,13 +29,14 @@ pub fn choose(place: Int?) {
 
 pub fn cross(to: Int, typed: Str) {
   @game.cross(to, typed)
-  look_around()
+  settle()
 }
 
 // Returns whether the guess was right.
 pub fn guess(place: Int, typed: Str) -> Bool {
   if not @game.guess(place, typed) { return false }
   @remark = "{wording.place_name(@game, place)}, of course! It all comes back to me."
+  save()
   true
 }
 
@@ -39,20 +45,24 @@ pub fn ask_for_hint() {
   hint = @game.hint else return
   @chosen = hint.next_crossing().to
   @remark = wording.advice(@game, hint)
+  save()
 }
 
 pub fn start_over() {
   @game = @game.restarted()
-  look_around()
+  settle()
 }
 
 pub fn set_out(id: LandId) {
   @land_id = id
   @game = Game(generate(id))
-  look_around()
+  settle()
 }
 
-fn look_around() {
+fn settle() {
   @chosen = none
   @remark = wording.situation(@game)
+  save()
 }
+
+fn save() { @saved.set(Bookmark(@land_id, @game)) }
