@@ -22,6 +22,7 @@ button:not(.primary, .ghost, .link, .plain) { background: var(--sand) }
 button:not(.primary, .ghost, .link, .plain):hover { background: var(--gold) }
 
 h2 { font: 700 1.35rem var(--font-heading); outline: none }
+h3 { margin: 0; color: var(--rust); font: 700 1rem var(--font-heading); letter-spacing: 0.1em }
 
 /* A field with its button, and the line under them that says what went wrong. */
 .entry { display: flex; gap: 0.5rem }

@@ -1,11 +1,13 @@
 import icons { Icon }
 import ./atlas { Atlas }
 import ./map { LandMap }
+import ./memory { WordBook }
 import ./panel { Panel }
 import ./play
 
 view Page() {
   var shows_atlas = false
+  var shows_memory = false
 
   <div class="page light">
     <header>
@@ -14,11 +16,15 @@ view Page() {
         <Icon name={icons.map}/>
         <span>"{play.land_id.season.title}, land {play.land_id.number}"</span>
       </button>
+      <button class="ghost" on.click={@shows_memory = true}>
+        <Icon name={icons.book_open}/><span>"Her memory"</span>
+      </button>
     </header>
     <main key={play.land_id}>
       <div class="land"><LandMap/></div>
       <Panel/>
     </main>
     if @shows_atlas { <Atlas on.close={@shows_atlas = false}/> }
+    if @shows_memory { <WordBook on.close={@shows_memory = false}/> }
   </div>
 }

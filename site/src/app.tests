@@ -21,3 +21,12 @@ test "the map gives each pool's water and each trail's length" {
   expect tab.texts(css("#pool-8 .left")) == ["never dries"]
   expect tab.texts(css(".trail .days")).join(" ") == "1 1 2 2 2 2 1 2 3 3 1 2 2"
 }
+
+test "a click picks a waterhole, and the herd walks to its bank" {
+  set_time_limit(2m)
+  tab = open_tab("/")
+  tab.click(css("#pool-2"))
+  tab.type("A word that belongs to both", "bark")
+  tab.click("Walk")
+  expect tab.attribute(css(".herd"), "style") == "transform: translate(364px, 561px);"
+}

@@ -3,6 +3,8 @@ import storage
 import ./bookmark { Bookmark }
 import ./game { Game }
 import ./generator { generate }
+import ./lexicon { normalize }
+import ./memory
 import ./seasons { LandId }
 import ./wording
 
@@ -29,6 +31,7 @@ pub fn choose(place: Int?) {
 
 pub fn cross(to: Int, typed: Str) {
   @game.cross(to, typed)
+  memory.remember(normalize(typed))
   settle()
 }
 

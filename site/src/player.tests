@@ -12,7 +12,8 @@ pub const farms = 6
 pub const money = 7
 pub const river = 8
 
-pub fn pick(tab: BrowserTab, place: Int) { tab.click(css("#pool-{place}")) }
+// This uses the keyboard, since a click on the map needs Chromium, which is much slower.
+pub fn pick(tab: BrowserTab, place: Int) { tab.press_in(css("#pool-{place}"), "enter") }
 
 pub fn walk(tab: BrowserTab, place: Int, word: Str) {
   pick(tab, place)
