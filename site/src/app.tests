@@ -1,4 +1,5 @@
-import test_tabs { css, open_tab }
+import test_tabs { css, open_blank_tab, open_tab, wait }
+import ./player { river, walk_quickest_route }
 
 with test_tabs
 
@@ -29,4 +30,21 @@ test "a click picks a waterhole, and the herd walks to its bank" {
   tab.type("A word that belongs to both", "bark")
   tab.click("Walk")
   expect tab.attribute(css(".herd"), "style") == "transform: translate(364px, 561px);"
+}
+
+test "the page fits a phone, where the map keeps the herd in view" {
+  set_time_limit(2m)
+  tab = open_blank_tab()
+  tab.resize(360, 740)
+  tab.visit("/")
+  walk_quickest_route(tab)
+  wait(3s)
+  expect not tab.overflows_horizontally(css("html"))
+  pool = tab.bounding_box(css("#pool-{river}"))
+  expect 0.0 <= pool.x and pool.x + pool.width <= 360.0 and pool.width > 60.0
+}
+
+test "random clicks, typing and reloads never break the page" {
+  set_time_limit(2m)
+  open_tab("/").run_random_steps(60)
 }

@@ -21,7 +21,7 @@ test "a word of both subjects moves the herd, and the pools dry as it walks" {
   expect text_of(tab, "#day") == "Day 3"
   expect text_of(tab, ".pool.dry .title") == "Trees | Dogs"
   expect text_of(tab, "#pool-{army} .title") == "The army"
-  expect text_of(tab, ".trail .word") == "TRUNK | KIT"
+  expect text_of(tab, ".map .word") == "TRUNK | KIT"
   expect text_of(tab, ".choice b") == "Luggage | galleon, ferry, canoe | silo, harvest, tractor"
   expect tab.texts(css(".choice small")) == [
     "2 days away, dry when we arrive",

@@ -8,7 +8,7 @@ pub view Herd(journey: Journey) {
 
   <g class="herd" aria-hidden="true" style.transform="translate({@here.x}px, {@here.y - 38}px)">
     // A new key starts the legs' animation again.
-    <g key={journey.day} class.walking={journey.day > 0} transform="scale({@facing} 1)">
+    <g key={journey.day} class.walking={journey.day > 0} transform="scale({@facing} 1) scale(0.86)">
       <Elephant x={-62} size={0.52}/>
       <Elephant x={32} size={0.72} is_trumpeting={journey.stage() == :arrived}/>
       <Elephant x={-18} size={0.34}/>

@@ -5,7 +5,7 @@ import ./layout { map_height, map_width }
 import ./play
 import ./pool { Pool }
 import ./scenery { Scenery }
-import ./trails { TrailLine }
+import ./trails { TrailLine, TrailWord }
 
 pub view LandMap() {
   var zoom = Zoom.new()
@@ -26,6 +26,7 @@ pub view LandMap() {
       <Scenery terrain={play.terrain} day={play.journey.day}/>
       for i, trail in play.terrain.trails key i { <TrailLine trail={trail}/> }
       for place in 0..play.terrain.waterholes.size { <Pool place={place}/> }
+      for i, trail in play.terrain.trails key i { <TrailWord trail={trail}/> }
       <Herd journey={play.journey}/>
     </svg>
   </Zoomable>

@@ -1,5 +1,6 @@
 aside {
   position: relative;
+  outline: none;
   display: flex;
   flex-direction: column;
   gap: 1.1rem;

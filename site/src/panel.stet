@@ -9,7 +9,7 @@ import ./play
 import ./wording { outlook, place_name }
 
 pub view Panel() {
-  <aside>
+  <aside tabindex="-1">
     <Matriarch/>
     if play.chosen is some(place) {
       <Destination key={place} place={place}/>

@@ -20,13 +20,12 @@ pub view TrailLine(trail: Trail) {
   live is_chosen = play.chosen is some(place) and trail.joins(play.journey.at, place)
   live is_hinted =
     play.game.hint is some(hint) and trail.joins(play.journey.at, hint.next_crossing().to)
-  live word = play.journey.last_word_on(trail)
 
   <g
     class="trail"
     class.chosen={@is_chosen}
     class.hinted={@is_hinted}
-    class.walked={@word is not none}
+    class.walked={play.journey.last_word_on(trail) is not none}
     role="img"
     aria-label="{@ends}: {days(trail.days)}"
   >
@@ -35,7 +34,17 @@ pub view TrailLine(trail: Trail) {
     <g transform="translate({(@from.x + @to.x) / 2} {(@from.y + @to.y) / 2})">
       <circle r="14"/>
       <text class="days" y="6">"{trail.days}"</text>
-      if @word is some(word) { <text class="word" y="-20">{word.upper_ascii()}</text> }
     </g>
   </g>
+}
+
+// This is drawn apart from its trail, so that no pool covers a long word.
+pub view TrailWord(trail: Trail) {
+  word = play.journey.last_word_on(trail) else return
+  from = play.terrain.waterholes[trail.a]
+  to = play.terrain.waterholes[trail.b]
+
+  <text class="word" x={(from.x + to.x) / 2} y={(from.y + to.y) / 2 - 17}>
+    {word.upper_ascii()}
+  </text>
 }
