@@ -1,1 +1,2 @@
-.map { overflow: visible }
+/* The scenery spills past the map, to fill its frame. */
+.map { margin-inline: auto; overflow: visible }

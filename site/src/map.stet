@@ -26,8 +26,8 @@ pub view LandMap() {
       <Scenery terrain={play.terrain} day={play.journey.day}/>
       for i, trail in play.terrain.trails key i { <TrailLine trail={trail}/> }
       for place in 0..play.terrain.waterholes.size { <Pool place={place}/> }
-      for i, trail in play.terrain.trails key i { <TrailWord trail={trail}/> }
       <Herd journey={play.journey}/>
+      for i, trail in play.terrain.trails key i { <TrailWord trail={trail}/> }
     </svg>
   </Zoomable>
 }
