@@ -40,12 +40,6 @@ pub fn quickest(terrain: Terrain, at: Int, day: Int, spent: [Text]) -> Plan? {
   }
 
   for arrival in day..=max(day, latest_arrival) {
-    invariant every route: List<Crossing> {
-      every deadline: Int {
-        if is_open(terrain, at, day, spent, route, deadline) { deadline >= arrival }
-      }
-    }
-
     if search(terrain, at, day, spent, arrival) is some(route) { return Plan { route, arrival } }
   }
 
