@@ -1,5 +1,5 @@
 import test_tabs { css, open_blank_tab, open_tab, wait }
-import ./player { river, walk_quickest_route }
+import ./player { army, luggage, river, trees, walk, walk_quickest_route }
 
 with test_tabs
 
@@ -30,6 +30,17 @@ test "a click picks a waterhole, and the herd walks to its bank" {
   tab.type("A word that belongs to both", "bark")
   tab.click("Walk")
   expect tab.attribute(css(".herd"), "style") == "transform: translate(364px, 561px);"
+}
+
+test "the water that's drawn shrinks to nothing as a pool dries" {
+  set_time_limit(2m)
+  tab = open_tab("/")
+  water = css("#pool-{trees} .water")
+  expect tab.attribute(water, "style") == "transform: scale(0.7);"
+  walk(tab, luggage, "trunk")
+  expect tab.attribute(water, "style") == "transform: scale(0.64);"
+  walk(tab, army, "kit")
+  expect tab.attribute(water, "style") == "transform: scale(0);"
 }
 
 test "the page fits a phone, where the map keeps the herd in view" {

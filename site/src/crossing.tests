@@ -50,6 +50,7 @@ test "a spent word is crossed out, and refused" {
   walk(tab, luggage, "trunk")
   walk(tab, trees, "TRUNK")
   expect text_of(tab, "#word-mistake") == "TRUNK is spent. Each word works once."
+  expect tab.attribute(css(".trail.chosen"), "aria-label") == "Trees to Luggage: 1 day"
   expect text_of(tab, ".footprints del") == "TRUNK"
   expect text_of(tab, "#day") == "Day 1"
 }

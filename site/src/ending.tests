@@ -27,11 +27,14 @@ test "a slower route loses a star" {
   expect text_of(tab, ".earned") == "Reached the river | Without a hint"
 }
 
-test "a hint loses a star" {
+test "a hint loses a star, which can be won back by starting over" {
   tab = open_tab("/")
   tab.click(css("#hint"))
   walk_quickest_route(tab)
   expect text_of(tab, ".earned") == "Reached the river | By the quickest route"
+  tab.click("Start over")
+  walk_quickest_route(tab)
+  expect tab.count(css(".earned")) == 3
 }
 
 test "a herd is warned of a dry pool, is stranded there, and starts over with what it learned" {
