@@ -22,7 +22,7 @@
   stroke-width: 5;
   stroke-linecap: round;
   stroke-dasharray: 1 13;
-  animation: shower 0.3s linear infinite, appear 0.5s 1.5s backwards;
+  animation: shower 0.3s linear 40, appear 0.5s 1.5s backwards;
 }
 
 @keyframes shower { to { stroke-dashoffset: -14 } }

@@ -15,7 +15,8 @@
   stroke-width: 3;
   stroke-dasharray: 26 54;
   opacity: 0.6;
-  animation: flow 5s linear infinite;
+  /* This repaints the map on every frame, so it stops while the player sits and thinks. */
+  animation: flow 5s linear 4;
 }
 
 @keyframes flow { to { stroke-dashoffset: -80 } }

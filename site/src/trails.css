@@ -8,7 +8,7 @@ text { fill: var(--ink); font-size: 17px; font-weight: 700; text-anchor: middle;
 .chosen .dust { stroke: #fffbea; opacity: 1 }
 .chosen .steps { stroke: var(--rust); stroke-width: 5 }
 .chosen circle { stroke: var(--rust); stroke-width: 3 }
-.hinted .steps { stroke: var(--hint); stroke-width: 7; animation: beckon 0.8s ease-in-out infinite alternate }
+.hinted .steps { stroke: var(--hint); stroke-width: 7; animation: beckon 0.8s ease-in-out 8 alternate }
 .hinted circle { stroke: var(--hint); stroke-width: 3 }
 
 @keyframes beckon { to { stroke-width: 4 } }
