@@ -45,6 +45,16 @@ test "a wrong word is explained, and costs no time" {
   }
 }
 
+test "punctuation spoils a crossing's word, unlike a guess" {
+  tab = open_tab("/")
+  walk(tab, luggage, "trunk!")
+  expect text_of(tab, "#word-mistake")
+    == "TRUNK! isn’t one of her double meanings for either place."
+  expect text_of(tab, "#day") == "Day 0"
+  walk(tab, luggage, "trunk")
+  expect text_of(tab, "#day") == "Day 1"
+}
+
 test "a spent word is crossed out, and refused" {
   tab = open_tab("/")
   walk(tab, luggage, "trunk")

@@ -1,5 +1,5 @@
-import test_tabs { css, open_tab }
-import ./player { guess, luggage, ships, text_of, walk }
+import test_tabs { BrowserTab, css, open_tab }
+import ./player { farms, guess, houses, luggage, money, ships, text_of, walk }
 
 with test_tabs
 
@@ -21,4 +21,50 @@ test "naming a neighbor shows how its words begin" {
   guess(tab, ships, "ship")
   expect text_of(tab, ".footprints li") == "C _ _ _ _ | C _ _ _ _ _ _ | H _ _ _ | H _ _ _"
   expect tab.is_focused("A word that belongs to both")
+}
+
+test "a right guess names its own waterhole alone, however it's phrased, and takes no days" {
+  (place, typed, title) = each(
+    (houses, "parts of a house", "Houses"),
+    (ships, "boats?", "Ships"),
+    (ships, "ship, boat, vessel or sailing", "Ships"),
+    (farms, "things on a farm", "Farms"),
+    (farms, "farm buildings", "Farms"),
+    (money, "Money.", "Money"),
+    (money, "cars, dogs or money", "Money"),
+  )
+  tab = open_tab("/")
+  guess(tab, place, typed)
+  expect text_of(tab, ".pool .title") == "Trees | Luggage | Dogs | {title} | Rivers"
+  expect tab.count(css(".pool .sample")) == 4 * 3 and text_of(tab, "#day") == "Day 0"
+}
+
+test "a subject whose title has two words can be named in a phrase" {
+  (season, number, samples, typed, title) = each(
+    ("drought", "7", "ankle | thigh | chin", "Parts of the body.", "The body"),
+    ("early", "3", "lobster | walrus | cod", "sea-life", "Sea life"),
+    ("early", "3", "lobster | walrus | cod", "things that live in the sea", "Sea life"),
+  )
+  tab = open_land(season, number)
+  expect text_of(tab, "#pool-3 .sample") == samples
+  guess(tab, 3, typed)
+  expect text_of(tab, "#pool-3 .title") == title
+}
+
+test "another subject, a longer word or no word at all stirs no memory" {
+  tab = open_tab("/")
+  for typed in ["parts of a ship", "warehouse", "?!"] {
+    guess(tab, houses, typed)
+    expect text_of(tab, "#guess-mistake") == "“{typed}” stirs no memory. Try another name."
+    expect text_of(tab, ".pool .title") == "Trees | Luggage | Dogs | Rivers"
+  }
+}
+
+fn open_land(season: Str, number: Str) -> BrowserTab {
+  tab = open_tab("/")
+  tab.click(css("#atlas"))
+  tab.click(css("#season-{season}"))
+  tab.type(css("#land-number"), number)
+  tab.click("Set out")
+  tab
 }
