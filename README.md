@@ -27,6 +27,20 @@ There are 533 words in 30 subjects, and 500 numbered lands in each of three seas
 keeps your journey, and collects every word that you've crossed on under "Her memory". With two tabs
 open, it keeps the journey that moved last.
 
+## How a guess is judged
+
+- A guess's words are its runs of letters, in any alphabet. Anything else only separates them, and
+  case doesn't matter.
+- A word names a subject if it's the subject's title, written as one word, or one of its other names
+  in subjects.stet, give or take a final S.
+- A guess is right when one of its words names the waterhole's subject, and its words name no more
+  than three different subjects in all. The number of words doesn't matter, and several names for
+  one subject count once. So `parts of a house` and `cars, dogs or homes?` are both right for Houses.
+- A right guess uncovers only the waterhole that it was made at. Guessing takes no days.
+
+She knows only so many names for each subject, and doesn't follow a phrase's meaning. So a fair
+guess that uses none of them, such as `where people live` for Houses, is still turned away.
+
 ## How the brief was read
 
 - A crossing follows a trail on the map. Two waterholes with no trail can't be crossed between, even
@@ -35,8 +49,8 @@ open, it keeps the journey that moved last.
   accepted too. The page warns first, and the herd is then stranded.
 - "Distant" means more than one trail from the start. The river is always named, and getting to a
   waterhole names it just as a guess does.
-- Only case and surrounding spaces are ignored. A plural is refused, with a nudge. The table was
-  written by hand, so it will lack some fair answers.
+- In a crossing's word, only case and surrounding spaces are ignored. A plural is refused, with a
+  nudge. The table was written by hand, so it will lack some fair answers.
 
 ## What's proved
 

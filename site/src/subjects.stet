@@ -70,13 +70,25 @@ table other_names(subject: Subject) -> Str {
   :rivers      => "stream waterway"
 }
 
-// A guess is right if it uses one of the subject's names, as "dog breeds" does. It may have three
-// words at most, so that reciting every subject at once doesn't work.
+// A guess may name only so many subjects, so that reciting them all at once doesn't work.
+const most_subjects = 3
+
+// A guess is right if it uses one of the subject's names, as "breeds of dog" does.
 pub fn Subject.is_called(self, guess: Str) -> Bool {
-  phrase = unicode.lower(unicode.trim(guess))
-  words = phrase.words().list()
+  words = words_of(guess)
+  named = Subject.all.filter(subject => words.any(word => subject.has_name(word)))
+  named.size <= most_subjects and named.has(self)
+}
+
+// Returns the runs of letters, in lowercase.
+fn words_of(guess: Str) -> List<Text> {
+  runs = unicode.split_where(guess, c => not unicode.is_letter(c))
+  runs.filter(run => not run.is_empty()).map(run => unicode.lower(run))
+}
+
+fn Subject.has_name(self, word: Str) -> Bool {
   names = "{@title.lower_ascii().replace(" ", "")} {other_names(self)}"
-  words.size <= 3 and names.words().list().any(name => words.any(word => is_same_noun(word, name)))
+  names.words().list().any(name => is_same_noun(word, name))
 }
 
 fn is_same_noun(a: Str, b: Str) -> Bool { a == b or "{a}s" == b or a == "{b}s" }
