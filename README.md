@@ -36,6 +36,9 @@ open, it keeps the journey that moved last.
 - A guess is right when one of its words names the waterhole's subject, and its words name no more
   than three different subjects in all. The number of words doesn't matter, and several names for
   one subject count once. So `parts of a house` and `cars, dogs or homes?` are both right for Houses.
+- A guess that names four or more subjects uncovers nothing, and gets "One subject at a time,
+  please." Any other wrong guess "stirs no memory". Which of the two it gets depends only on what
+  was typed, so the reply never gives the hidden subject away.
 - A right guess uncovers only the waterhole that it was made at. Guessing takes no days.
 
 She knows only so many names for each subject, and doesn't follow a phrase's meaning. So a fair

@@ -1,5 +1,6 @@
 // Naming a distant waterhole from its sample words.
 import ./play
+import ./wording
 
 pub view GuessForm(place: Int, is_neighbor: Bool) {
   var typed = ""
@@ -10,7 +11,7 @@ pub view GuessForm(place: Int, is_neighbor: Bool) {
     if play.guess(place, @typed) {
       Window.focus(if is_neighbor { "word" } else { "all-trails" })
     } else {
-      @mistake = "“{@typed.trim()}” stirs no memory. Try another name."
+      @mistake = wording.wrong_guess(@typed)
       @typed = ""
     }
   }

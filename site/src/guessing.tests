@@ -60,6 +60,21 @@ test "another subject, a longer word or no word at all stirs no memory" {
   }
 }
 
+test "four subjects uncover nothing, and get one reply whether or not the right one is among them" {
+  tab = open_tab("/")
+  guess(tab, money, each("cars/dogs/law/money", "cars dogs law trees"))
+  expect text_of(tab, "#guess-mistake") == "One subject at a time, please."
+  expect text_of(tab, ".pool .title") == "Trees | Luggage | Dogs | Rivers"
+  expect not tab.screen().lower_ascii().contains("money") and text_of(tab, "#day") == "Day 0"
+}
+
+test "three wrong subjects only stir no memory, however many names they go by" {
+  tab = open_tab("/")
+  guess(tab, money, "cars, dogs, hounds or law")
+  expect text_of(tab, "#guess-mistake")
+    == "“cars, dogs, hounds or law” stirs no memory. Try another name."
+}
+
 fn open_land(season: Str, number: Str) -> BrowserTab {
   tab = open_tab("/")
   tab.click(css("#atlas"))

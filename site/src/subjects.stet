@@ -75,9 +75,14 @@ const most_subjects = 3
 
 // A guess is right if it uses one of the subject's names, as "breeds of dog" does.
 pub fn Subject.is_called(self, guess: Str) -> Bool {
+  named_in(guess).has(self) and not names_too_many(guess)
+}
+
+pub fn names_too_many(guess: Str) -> Bool { named_in(guess).size > most_subjects }
+
+fn named_in(guess: Str) -> List<Subject> {
   words = words_of(guess)
-  named = Subject.all.filter(subject => words.any(word => subject.has_name(word)))
-  named.size <= most_subjects and named.has(self)
+  Subject.all.filter(subject => words.any(word => subject.has_name(word)))
 }
 
 // Returns the runs of letters, in lowercase.

@@ -2,6 +2,7 @@
 import ./game { Game, Hint }
 import ./journey { Refusal }
 import ./lexicon { is_listed, normalize, shared_words }
+import ./subjects { names_too_many }
 
 pub fn days(count: Int) -> Text { count.with_noun("day", "days") }
 
@@ -58,6 +59,12 @@ pub fn advice(game: Game, hint: Hint) -> Text {
 pub fn meaning_at(game: Game, place: Int, word: Str) -> Text {
   lexicon.meaning(word, game.journey.land.terrain.subject(place))
     else panic("the word isn't listed")
+}
+
+// This isn't told the game or the waterhole, so it has no hidden subject to give away.
+pub fn wrong_guess(typed: Str) -> Text {
+  if names_too_many(typed) { return "One subject at a time, please." }
+  "“{typed.trim()}” stirs no memory. Try another name."
 }
 
 pub fn refusal(game: Game, to: Int, typed: Str, reason: Refusal) -> Text {
