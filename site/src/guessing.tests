@@ -75,6 +75,13 @@ test "three wrong subjects only stir no memory, however many names they go by" {
     == "“cars, dogs, hounds or law” stirs no memory. Try another name."
 }
 
+test "a sentence that ends with the subject's name is right" {
+  tab = open_tab("/")
+  guess(tab, farms, "things that you would find on a farm")
+  expect text_of(tab, "#guess-mistake") == ""
+  expect text_of(tab, "#pool-{farms} .title") == "Farms"
+}
+
 fn open_land(season: Str, number: Str) -> BrowserTab {
   tab = open_tab("/")
   tab.click(css("#atlas"))
