@@ -82,6 +82,15 @@ test "a sentence that ends with the subject's name is right" {
   expect text_of(tab, "#pool-{farms} .title") == "Farms"
 }
 
+test "the first and last words of a guess both count, however many come between" (between: u8) {
+  tab = open_tab("/")
+  filler = "or ".repeat(between)
+  guess(tab, money, "money cars dogs {filler}law")
+  expect text_of(tab, "#guess-mistake") == "One subject at a time, please."
+  guess(tab, money, "cars dogs {filler}money")
+  expect text_of(tab, "#pool-{money} .title") == "Money"
+}
+
 fn open_land(season: Str, number: Str) -> BrowserTab {
   tab = open_tab("/")
   tab.click(css("#atlas"))
