@@ -22,7 +22,6 @@ pub view GuessForm(place: Int, is_neighbor: Bool) {
       <input
         id="guess"
         value={edit @typed}
-        maxlength="32"
         autocomplete="off"
         autocapitalize="none"
         autofocus={not is_neighbor}

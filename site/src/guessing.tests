@@ -1,5 +1,5 @@
 import test_tabs { BrowserTab, css, open_tab }
-import ./player { farms, guess, houses, luggage, money, ships, text_of, walk }
+import ./player { farms, guess, houses, luggage, money, pick, ships, text_of, walk }
 
 with test_tabs
 
@@ -85,10 +85,17 @@ test "a sentence that ends with the subject's name is right" {
 test "the first and last words of a guess both count, however many come between" (between: u8) {
   tab = open_tab("/")
   filler = "or ".repeat(between)
-  guess(tab, money, "money cars dogs {filler}law")
+  paste_guess(tab, money, "money cars dogs {filler}law")
   expect text_of(tab, "#guess-mistake") == "One subject at a time, please."
-  guess(tab, money, "cars dogs {filler}money")
+  paste_guess(tab, money, "cars dogs {filler}money")
   expect text_of(tab, "#pool-{money} .title") == "Money"
+}
+
+// Typing goes a key at a time, which is too slow for a long guess.
+fn paste_guess(tab: BrowserTab, place: Int, text: Str) {
+  pick(tab, place)
+  tab.paste(css("#guess"), text)
+  tab.press("enter")
 }
 
 fn open_land(season: Str, number: Str) -> BrowserTab {
