@@ -82,7 +82,7 @@ pub fn names_too_many(guess: Str) -> Bool { named_in(guess).size > most_subjects
 
 fn named_in(guess: Str) -> List<Subject> {
   words = words_of(guess)
-  Subject.all.filter(subject => words.any(word => subject.has_name(word)))
+  Subject.all.filter(subject => subject.has_name_among(words))
 }
 
 // Returns the runs of letters, in lowercase.
@@ -91,9 +91,9 @@ fn words_of(guess: Str) -> List<Text> {
   runs.filter(run => not run.is_empty()).map(run => unicode.lower(run))
 }
 
-fn Subject.has_name(self, word: Str) -> Bool {
+fn Subject.has_name_among(self, words: [Text]) -> Bool {
   names = "{@title.lower_ascii().replace(" ", "")} {other_names(self)}"
-  names.words().list().any(name => is_same_noun(word, name))
+  names.words().list().any(name => words.any(word => is_same_noun(word, name)))
 }
 
-fn is_same_noun(a: Str, b: Str) -> Bool { a == b or "{a}s" == b or a == "{b}s" }
+fn is_same_noun(a: Str, b: Str) -> Bool { a == b or b.strip_suffix("s") == a or a.strip_suffix("s") == b }
