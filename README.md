@@ -69,14 +69,18 @@ guess that uses none of them, such as `where people live` for Houses, is still t
   any route is open, asking gives a hint (game.stet).
 - The search finds the quickest open route, and says that there's none only when that's so
   (routes.stet).
-- A guess uncovers at most its own waterhole, and only if it's judged right (game.stet).
+- A guess uncovers its waterhole exactly when it's judged right for that waterhole's subject. It
+  never uncovers another, and takes no days (game.stet). That the judging follows the rule above is
+  only tested.
+- No guess is right for more than three subjects (subjects.stet).
 
 The proofs cover calls that return. They share with the code the small functions that look up a
 word, a place's subject and a trail's length.
 
 ## What's only tested
 
-- Those lookups, reading the table, tidying what's typed, and judging a guess.
+- Those lookups, reading the table, and tidying what's typed.
+- Judging a guess, on phrases drawn at random around known subjects, and the reply to a wrong one.
 - That making a land comes to an end. A test makes all 1,500, and walks each to the river.
 - The stars, saving and loading, and all that the page draws and says, including that it keeps a
   hidden subject's name to itself.

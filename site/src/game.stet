@@ -44,6 +44,8 @@ pub fn Game.cross(edit self, to: Int, typed: Str) {
 
 // Returns whether the guess was right.
 pub fn Game.guess(edit self, place: Int, typed: Str) -> Bool {
+  claim result == @journey.land.terrain.subject(place).is_called(typed)
+
   // A wrong guess uncovers nothing, and a right one uncovers only its own waterhole.
   claim every other: Int {
     @named.has(other) == (old @named.has(other) or (result and other == place))

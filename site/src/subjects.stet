@@ -75,14 +75,25 @@ const most_subjects = 3
 
 // A guess is right if it uses one of the subject's names, as "breeds of dog" does.
 pub fn Subject.is_called(self, guess: Str) -> Bool {
-  named_in(guess).has(self) and not names_too_many(guess)
+  @has_name_among(words_of(guess)) and not names_too_many(guess)
 }
 
-pub fn names_too_many(guess: Str) -> Bool { named_in(guess).size > most_subjects }
+// There's no phrase that a player could paste at every waterhole to uncover the map.
+pub proof fn no_guess_fits_all(guess: Str) {
+  claim Subject.all.count(subject => subject.is_called(guess)) <= 3
 
-fn named_in(guess: Str) -> List<Subject> {
+  if names_too_many(guess) {
+    prove every subject: Subject { not subject.is_called(guess) }
+  } else {
+    prove every subject: Subject {
+      subject.is_called(guess) == subject.has_name_among(words_of(guess))
+    }
+  }
+}
+
+pub fn names_too_many(guess: Str) -> Bool {
   words = words_of(guess)
-  Subject.all.filter(subject => subject.has_name_among(words))
+  Subject.all.count(subject => subject.has_name_among(words)) > most_subjects
 }
 
 // Returns the runs of letters, in lowercase.
@@ -96,4 +107,6 @@ fn Subject.has_name_among(self, words: [Text]) -> Bool {
   names.words().list().any(name => words.any(word => is_same_noun(word, name)))
 }
 
-fn is_same_noun(a: Str, b: Str) -> Bool { a == b or b.strip_suffix("s") == a or a.strip_suffix("s") == b }
+fn is_same_noun(a: Str, b: Str) -> Bool {
+  a == b or b.strip_suffix("s") == a or a.strip_suffix("s") == b
+}
