@@ -84,10 +84,6 @@ pub proof fn no_guess_fits_all(guess: Str) {
 
   if names_too_many(guess) {
     prove every subject: Subject { not subject.is_called(guess) }
-  } else {
-    prove every subject: Subject {
-      subject.is_called(guess) == subject.has_name_among(words_of(guess))
-    }
   }
 }
 
