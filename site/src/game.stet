@@ -1,7 +1,7 @@
 // A journey, together with what the player has learned on it.
 import ./journey { Journey }
 import ./land { Land }
-import ./lexicon { normalize }
+import ./lexicon { is_listed, normalize }
 import ./routes { Plan, is_open }
 import ./terrain { Crossing, start }
 
@@ -37,6 +37,33 @@ pub fn Game.resumed(take journey: Journey, named: [Int], was_helped: Bool) -> Ga
 
 // The herd learns a place's subject by getting there.
 pub fn Game.cross(edit self, to: Int, typed: Str) {
+  spec before = old @journey
+  spec terrain = before.land.terrain
+  spec word = normalize(typed)
+  spec trail = terrain.trail_days(before.at, to)
+  claim succeeds
+    == (before.stage() == :walking
+      and trail is not none
+      and is_listed(word, terrain.subject(before.at))
+      and is_listed(word, terrain.subject(to))
+      and not before.spent.has(word))
+
+  // A refusal costs no day, word or hint, and names no place.
+  claim if fails { identical(self, old self) }
+  claim if succeeds and trail is some(days) {
+    @journey.at == to
+      and @journey.day == before.day + days
+      and @journey.stops == before.stops + [to]
+      and @journey.spent == before.spent + [word]
+      and @hint is none
+  }
+
+  claim every place: Int {
+    @named.has(place) == (old @named.has(place) or (succeeds and place == to))
+  }
+
+  claim identical(@journey.land, before.land) and @was_helped == old @was_helped
+
   @journey.cross(to, normalize(typed))
   @named.add(to)
   @hint = none

@@ -29,6 +29,13 @@ pub type Journey {
 pub fn Journey.new(land: Land) -> Journey { Journey { land } }
 
 pub fn Journey.stage(self) -> Stage {
+  spec terrain = @land.terrain
+  claim if terrain.has_place(@at) {
+    (result == :arrived) == (@at == terrain.waterholes.size - 1)
+      and (result == :stranded)
+        == (@at < terrain.waterholes.size - 1 and @day > terrain.waterholes[@at].last_day)
+  }
+
   if not @land.terrain.has_water(@at, @day) { return :stranded }
   if @at == @land.terrain.river() { :arrived } else { :walking }
 }
@@ -58,7 +65,10 @@ pub fn Journey.cross(edit self, to: Int, word: Str) {
       and not old @spent.has(word))
   claim if fails { identical(self, old self) }
   claim if succeeds and trail is some(days) {
-    @at == to and @day == old @day + days and @spent == old @spent + [word]
+    @at == to
+      and @day == old @day + days
+      and @stops == old @stops + [to]
+      and @spent == old @spent + [word]
   }
 
   claim identical(@land, old @land)

@@ -47,11 +47,22 @@ pub fn Terrain.has_water(self, place: Int, day: Int) -> Bool {
 
 // Returns none if no trail joins the two places.
 pub fn Terrain.trail_days(self, from: Int, to: Int) -> TrailDays? {
+  spec ends = [(from, to), (to, from)]
+  claim (result is not none)
+    == (@has_place(from)
+      and @has_place(to)
+      and any trail in @trails { ends.has((trail.a, trail.b)) })
+  claim if result is some(days) {
+    any trail in @trails { ends.has((trail.a, trail.b)) and trail.days == days }
+  }
+
   if not @has_place(from) or not @has_place(to) { return none }
   @trails.first_where(trail => trail.joins(from, to))?.days
 }
 
 pub fn Terrain.neighbors(self, place: Int) -> List<Int> {
+  claim every other: Int { result.has(other) == (@trail_days(place, other) is not none) }
+
   var found = List<Int>()
   for other in 0..@waterholes.size {
     if @trail_days(place, other) is not none { found.push(other) }
