@@ -18,6 +18,9 @@ pub type Game {
   pub readonly hint: Hint? = none,
   pub readonly was_helped: Bool = false,
 }
+  claim every place: Int {
+    if needs_no_guess(@journey, place) { @named.has(place) }
+  }
   // For as long as a hint is showing, it points along a route that's still open.
   claim if @hint is some(hint) {
     not hint.plan.route.is_empty()
@@ -27,10 +30,36 @@ pub type Game {
       )
   }
 
-pub fn Game.new(land: Land) -> Game { Game.resumed(Journey(land), [], false) }
-
 // The start's neighbors, the river and the herd's own stops need no guessing.
+pub spec fn needs_no_guess(journey: Journey, place: Int) -> Bool {
+  terrain = journey.land.terrain
+  terrain.trail_days(start, place) is not none
+    or place == terrain.river()
+    or journey.stops.has(place)
+}
+
+pub fn Game.new(land: Land) -> Game {
+  claim identical(result.journey, Journey(land)) and result.hint is none and not result.was_helped
+
+  // Every distant waterhole begins hidden.
+  claim every place: Int {
+    result.named.has(place)
+      == (place == start
+        or land.terrain.trail_days(start, place) is not none
+        or place == land.terrain.river())
+  }
+
+  Game.resumed(Journey(land), [], false)
+}
+
 pub fn Game.resumed(take journey: Journey, named: [Int], was_helped: Bool) -> Game {
+  claim identical(result.journey, journey)
+    and result.hint is none
+    and result.was_helped == was_helped
+  claim every place: Int {
+    result.named.has(place) == (named.has(place) or needs_no_guess(journey, place))
+  }
+
   near = journey.land.terrain.neighbors(start) + [journey.land.terrain.river()] + journey.stops
   Game { journey, named: Set.of(near + named), was_helped }
 }
@@ -78,7 +107,7 @@ pub fn Game.guess(edit self, place: Int, typed: Str) -> Bool {
     @named.has(other) == (old @named.has(other) or (result and other == place))
   }
 
-  claim identical(@journey, old @journey)
+  claim identical(self, Game { ..old self, named: @named })
 
   is_right = @journey.land.terrain.subject(place).is_called(typed)
   if is_right { @named.add(place) }
@@ -98,7 +127,8 @@ pub fn Game.ask_for_hint(edit self) {
     }
   }
 
-  claim identical(@journey, old @journey)
+  // A hint takes no days and names no place.
+  claim identical(@journey, old @journey) and identical(@named, old @named)
 
   plan = @journey.way_on() else return
   if plan.route.is_empty() { return }
@@ -113,7 +143,12 @@ pub fn Game.ask_for_hint(edit self) {
 }
 
 // Goes back to day 0. An elephant never forgets, so the places that were named stay named.
-pub fn Game.restarted(self) -> Game { Game { journey: Journey(@journey.land), named: @named } }
+pub fn Game.restarted(self) -> Game {
+  claim identical(result.journey, Journey(@journey.land)) and identical(result.named, @named)
+  claim result.hint is none and not result.was_helped
+
+  Game { journey: Journey(@journey.land), named: @named }
+}
 
 pub table Star | title: Str {
   arrived      | "Reached the river"

@@ -20,13 +20,20 @@ pub type Journey {
     every earlier in 0..later { @spent[earlier] != @spent[later] }
   }
   // The herd never got anywhere on a word that doesn't belong to both ends of its trail.
-  claim @stops.size == @spent.size + 1 and @stops.last() == @at
+  claim @stops.size == @spent.size + 1 and @stops[0] == start and @stops.last() == @at
   claim every i in 0..@spent.size {
     is_listed(@spent[i], @land.terrain.subject(@stops[i]))
       and is_listed(@spent[i], @land.terrain.subject(@stops[i + 1]))
   }
 
-pub fn Journey.new(land: Land) -> Journey { Journey { land } }
+pub fn Journey.new(land: Land) -> Journey {
+  claim identical(result.land, land)
+    and result.day == 0
+    and result.stops == [start]
+    and result.spent == []
+
+  Journey { land }
+}
 
 pub fn Journey.stage(self) -> Stage {
   spec terrain = @land.terrain
