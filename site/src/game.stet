@@ -2,7 +2,7 @@
 import ./journey { Journey }
 import ./land { Land }
 import ./lexicon { is_listed, normalize }
-import ./routes { Plan, is_open }
+import ./routes { Plan, is_open, none_is_sooner }
 import ./terrain { Crossing, start }
 
 // Each hint at one waterhole tells more than the last.
@@ -21,14 +21,20 @@ pub type Game {
   claim every place: Int {
     if needs_no_guess(@journey, place) { @named.has(place) }
   }
-  // For as long as a hint is showing, it points along a route that's still open.
+  // For as long as a hint is showing, it points along a route that's still open, and none is
+  // quicker.
   claim if @hint is some(hint) {
     not hint.plan.route.is_empty()
       and is_open(
         @journey.land.terrain, @journey.at, @journey.day, @journey.spent, hint.plan.route,
         hint.plan.arrival,
       )
+      and none_is_sooner(
+        @journey.land.terrain, @journey.at, @journey.day, @journey.spent, hint.plan.arrival,
+      )
   }
+  // No hint is free.
+  claim @hint is none or @was_helped
 
 // The start's neighbors, the river and the herd's own stops need no guessing.
 pub spec fn needs_no_guess(journey: Journey, place: Int) -> Bool {
@@ -130,6 +136,9 @@ pub fn Game.ask_for_hint(edit self) {
   // A hint takes no days and names no place.
   claim identical(@journey, old @journey) and identical(@named, old @named)
 
+  // Asking costs the third star only if there's a hint to give.
+  claim if @hint is none { identical(self, old self) }
+
   plan = @journey.way_on() else return
   if plan.route.is_empty() { return }
   depth: HintDepth = match @hint?.depth {
@@ -157,6 +166,14 @@ pub table Star | title: Str {
 }
 
 pub fn Game.stars(self) -> List<Star> {
+  spec has_arrived = @journey.at == @journey.land.terrain.river()
+  claim result.has(:arrived) == has_arrived
+  claim result.has(:unaided) == (has_arrived and not @was_helped)
+
+  // The second star goes to a herd that no route from the start could have beaten.
+  claim result.has(:quickest)
+    == (has_arrived and none_is_sooner(@journey.land.terrain, start, 0, [], @journey.day))
+
   if @journey.stage() != :arrived { return [] }
   var earned: List<Star> = [:arrived]
   if @journey.day == @journey.land.best.arrival { earned.push(:quickest) }

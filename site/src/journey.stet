@@ -1,7 +1,7 @@
 // One walk across a land, and the rule that decides each crossing.
 import ./land { Land }
 import ./lexicon { is_listed }
-import ./routes { Plan, is_open }
+import ./routes { Plan, is_open, none_is_sooner }
 import ./terrain { Crossing, Trail, start }
 
 pub type Refusal = journey_over | no_trail | not_listed | already_used
@@ -25,6 +25,9 @@ pub type Journey {
     is_listed(@spent[i], @land.terrain.subject(@stops[i]))
       and is_listed(@spent[i], @land.terrain.subject(@stops[i + 1]))
   }
+  claim @day >= 0
+  // However the herd has wandered, it can't beat the land's best.
+  claim none_is_sooner(@land.terrain, @at, @day, @spent, @land.best.arrival)
 
 pub fn Journey.new(land: Land) -> Journey {
   claim identical(result.land, land)
@@ -86,6 +89,16 @@ pub fn Journey.cross(edit self, to: Int, word: Str) {
   if not is_listed(word, here) or not is_listed(word, there) { fail Refusal.not_listed }
   if @spent.has(word) { fail Refusal.already_used }
 
+  proof routes.crossing_gains_no_time(
+    @land.terrain,
+    @at,
+    @day,
+    @spent,
+    Crossing { to, word },
+    days,
+    @land.best.arrival,
+  )
+
   @at = to
   @day += days
   @stops.push(to)
@@ -110,6 +123,7 @@ pub fn Journey.follow(edit self, route: [Crossing]) {
 pub fn Journey.way_on(self) -> Plan? {
   claim if result is some(plan) {
     is_open(@land.terrain, @at, @day, @spent, plan.route, plan.arrival)
+      and none_is_sooner(@land.terrain, @at, @day, @spent, plan.arrival)
   }
 
   // Nobody is told to give up while there's still a way.

@@ -28,6 +28,21 @@ pub spec fn is_open(
 
 pub data Plan { route: List<Crossing>, arrival: Int }
 
+// Says that no open route reaches the river before day `soonest`.
+pub spec fn none_is_sooner(
+  terrain: Terrain,
+  at: Int,
+  day: Int,
+  spent: [Text],
+  soonest: Int,
+) -> Bool {
+  every route: List<Crossing> {
+    every deadline: Int {
+      if is_open(terrain, at, day, spent, route, deadline) { soonest <= deadline }
+    }
+  }
+}
+
 // Returns the open route that reaches the river soonest, or none if no route is open.
 pub fn quickest(terrain: Terrain, at: Int, day: Int, spent: [Text]) -> Plan? {
   claim if result is some(plan) { is_open(terrain, at, day, spent, plan.route, plan.arrival) }
@@ -147,5 +162,53 @@ proof fn ends_with_the_season(
 
   if route.first() is some(next) and terrain.trail_days(at, next.to) is some(days) {
     ends_with_the_season(terrain, next.to, day + days, spent + [next.word], route[1..], deadline)
+  }
+}
+
+// A way on from `next.to` is also a way on from `at`, with that crossing in front.
+pub proof fn crossing_gains_no_time(
+  terrain: Terrain,
+  at: Int,
+  day: Int,
+  spent: [Text],
+  next: Crossing,
+  days: Int,
+  soonest: Int,
+) {
+  require none_is_sooner(terrain, at, day, spent, soonest)
+  require terrain.trail_days(at, next.to) == days
+  require at != terrain.river() and 0 <= day <= terrain.waterholes[at].last_day
+  require is_listed(next.word, terrain.subject(at))
+    and is_listed(next.word, terrain.subject(next.to))
+    and not spent.has(next.word)
+  claim none_is_sooner(terrain, next.to, day + days, spent + [next.word], soonest)
+
+  prove every route: List<Crossing> {
+    every deadline: Int {
+      if is_open(terrain, next.to, day + days, spent + [next.word], route, deadline) {
+        soonest <= deadline
+      }
+    }
+  } by {
+    open_routes_are_short(terrain, next.to, day + days, spent + [next.word], route, deadline)
+    prove is_open(terrain, at, day, spent, [next] + route, deadline)
+  }
+}
+
+// Each crossing takes a day or more, and none sets out after the season.
+proof fn open_routes_are_short(
+  terrain: Terrain,
+  at: Int,
+  day: Int,
+  spent: [Text],
+  route: [Crossing],
+  deadline: Int,
+) {
+  claim if is_open(terrain, at, day, spent, route, deadline) {
+    day <= deadline and route.size <= max(0, season_days + 1 - day)
+  }
+
+  if route.first() is some(next) and terrain.trail_days(at, next.to) is some(days) {
+    open_routes_are_short(terrain, next.to, day + days, spent + [next.word], route[1..], deadline)
   }
 }
