@@ -2,7 +2,8 @@
 import json { Json }
 import ./game { Game }
 import ./generator { generate }
-import ./journey { Journey }
+import ./journey { Journey, goes_on }
+import ./land { Land }
 import ./seasons { LandId }
 import ./terrain { Crossing }
 
@@ -15,7 +16,15 @@ pub data Bookmark {
 
 Bookmark is Json
 
+spec fn Bookmark.describes(self, game: Game) -> Bool {
+  goes_on(Journey(game.journey.land), @crossings, game.journey)
+    and @was_helped == game.was_helped
+    and every place: Int { @named.has(place) == game.named.has(place) }
+}
+
 pub fn Bookmark.new(land: LandId, game: Game) -> Bookmark {
+  claim result.land == land and result.describes(game)
+
   journey = game.journey
   crossings = List.filled_by(journey.spent.size, i => Crossing {
     to: journey.stops[i + 1],
@@ -25,9 +34,28 @@ pub fn Bookmark.new(land: LandId, game: Game) -> Bookmark {
   Bookmark { land, crossings, named: game.named.keys(), was_helped: game.was_helped }
 }
 
+pub fn Bookmark.resume(self) -> Game { @resume_in(generate(@land)) }
+
 // If the rules refuse a saved crossing, the land starts afresh.
-pub fn Bookmark.resume(self) -> Game {
-  var journey = Journey(generate(@land))
+fn Bookmark.resume_in(self, take land: Land) -> Game {
+  claim identical(result.journey.land, land)
+  claim every left: Game {
+    if identical(left.journey.land, land) and @describes(left) { is_as_left(result, left) }
+  }
+
+  var journey = Journey(land)
   journey.follow(@crossings) catch _ { return Game(journey.land) }
   Game.resumed(journey, @named, @was_helped)
+}
+
+// A hint isn't saved, though its cost is.
+spec fn is_as_left(back: Game, left: Game) -> Bool {
+  identical(back.journey, left.journey)
+    and back.was_helped == left.was_helped
+    and every place: Int { back.named.has(place) == left.named.has(place) }
+}
+
+// Any game, in any land, comes back as it was left.
+pub proof fn comes_back_as_left(id: LandId, game: Game) {
+  claim if Bookmark(id, game).resume_in(game.journey.land) returns back { is_as_left(back, game) }
 }

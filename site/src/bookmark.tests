@@ -1,9 +1,51 @@
 import test_tabs { css, open_tab }
-import ./player { army, farms, guess, luggage, river, ships, text_of, trees, walk }
+import ./moves { draw_land, draw_move, make_move }
+import ./player { army, dogs, farms, guess, luggage, river, ships, text_of, trees, walk }
 
-with test_tabs
+test "after any move in any land, a game comes back from its saved text as it was left" (
+  count: u8,
+) {
+  id = draw_land()
+  var game = Game(generate(id))
+  for _ in 0..count % 16 { make_move(edit game, draw_move(game)) }
 
-test "a reload keeps the day, the spent words, the guesses, the hint's cost and the land" {
+  back = json.decode<Bookmark>(json.encode(Bookmark(id, game))).resume()
+  expect (back.journey, back.named, back.was_helped) == (game.journey, game.named, game.was_helped)
+}
+
+test "a save that's already in someone's browser still loads" with test_tabs {
+  tab = open_tab("/")
+  tab.store(
+    :local,
+    "journey",
+    `{"land":{"season":"drought","number":321},"crossings":[{"to":2,"word":"basket"},{"to":4,"word":"bark"}],"named":[1,2,15,0,4,9],"was_helped":true}`,
+  )
+  tab.reload()
+  expect text_of(tab, "#atlas") == "The great drought, land 321"
+  expect text_of(tab, ".pool .title") == "Sports | Computers | Dogs | Trees | Mail | Rivers"
+  for (place, word) in [(7, "cone"), (10, "diamond"), (13, "contract"), (15, "bar")] {
+    walk(tab, place, word)
+  }
+
+  expect tab.is_visible("The river, in 8 days")
+  expect text_of(tab, ".earned") == "Reached the river | By the quickest route"
+}
+
+test "with two tabs open, the journey that moved last is kept" with test_tabs {
+  (first, second) = (open_tab("/"), open_tab("/"))
+  walk(first, luggage, "trunk")
+  walk(second, dogs, "bark")
+  expect text_of(open_tab("/"), ".journal h3") == "BARK"
+
+  // The first tab has gone on with its own journey. A refused word isn't a move.
+  walk(first, army, "kit")
+  walk(second, ships, "oak")
+  second.reload()
+  expect text_of(second, ".journal h3") == "TRUNK | KIT" and text_of(second, "#day") == "Day 3"
+}
+
+test "a reload keeps the day, the spent words, the guesses, the hint's cost and the land"
+    with test_tabs {
   tab = open_tab("/")
   tab.click(css("#hint"))
   tab.reload()
@@ -22,7 +64,7 @@ test "a reload keeps the day, the spent words, the guesses, the hint's cost and 
   expect text_of(tab, "#atlas") == "After the rains, land 2"
 }
 
-test "a save that's damaged or breaks the rules starts afresh" {
+test "a save that's damaged or breaks the rules starts afresh" with test_tabs {
   tab = open_tab("/")
   tab.store(
     :local,

@@ -2,10 +2,16 @@
 import ./land { Land }
 import ./lexicon { is_listed }
 import ./routes { Plan, is_open, none_is_sooner }
-import ./terrain { Crossing, Trail, start }
+import ./terrain { Crossing, Terrain, Trail, start }
 
 pub type Refusal = journey_over | no_trail | not_listed | already_used
 pub type Stage = walking | arrived | stranded
+
+// The day on which a herd gets to `stops[count]`.
+pub spec fn day_after(terrain: Terrain, stops: [Int], count: Int) -> Int {
+  if count <= 0 or count >= stops.size { return 0 }
+  day_after(terrain, stops, count - 1) + (terrain.trail_days(stops[count - 1], stops[count]) else 0)
+}
 
 // `stops` begins at the start, and `spent[i]` took the herd from `stops[i]` to `stops[i + 1]`.
 pub type Journey {
@@ -25,7 +31,13 @@ pub type Journey {
     is_listed(@spent[i], @land.terrain.subject(@stops[i]))
       and is_listed(@spent[i], @land.terrain.subject(@stops[i + 1]))
   }
-  claim @day >= 0
+  // It kept to the trails, never set out from a dry pool or the river, and only walking took time.
+  claim every i in 0..@spent.size {
+    @land.terrain.trail_days(@stops[i], @stops[i + 1]) is not none
+      and @stops[i] != @land.terrain.river()
+      and @land.terrain.has_water(@stops[i], day_after(@land.terrain, @stops, i))
+  }
+  claim 0 <= @day == day_after(@land.terrain, @stops, @spent.size)
   // However the herd has wandered, it can't beat the land's best.
   claim none_is_sooner(@land.terrain, @at, @day, @spent, @land.best.arrival)
 
@@ -89,6 +101,12 @@ pub fn Journey.cross(edit self, to: Int, word: Str) {
   if not is_listed(word, here) or not is_listed(word, there) { fail Refusal.not_listed }
   if @spent.has(word) { fail Refusal.already_used }
 
+  prove every i in 0..@stops.size {
+    day_after(@land.terrain, @stops + [to], i) == day_after(@land.terrain, @stops, i)
+  } by {
+    same_stops_same_day(@land.terrain, @stops + [to], @stops, i)
+  }
+
   proof routes.crossing_gains_no_time(
     @land.terrain,
     @at,
@@ -105,6 +123,18 @@ pub fn Journey.cross(edit self, to: Int, word: Str) {
   @spent.push(word)
 }
 
+// Says that `whole` began as `part` did, and then made just the crossings in `route`.
+pub spec fn goes_on(part: Journey, route: [Crossing], whole: Journey) -> Bool {
+  done = part.spent.size
+  identical(whole.land, part.land)
+    and whole.spent.size == done + route.size
+    and whole.stops[..done + 1] == part.stops
+    and whole.spent[..done] == part.spent
+    and every i, next in route {
+      next.to == whole.stops[done + i + 1] and next.word == whole.spent[done + i]
+    }
+}
+
 // Makes each crossing in turn, and fails at the first that's refused.
 pub fn Journey.follow(edit self, route: [Crossing]) {
   // A route that's called open really can be walked, and ends at the river in time.
@@ -114,8 +144,39 @@ pub fn Journey.follow(edit self, route: [Crossing]) {
     }
   }
 
+  // Any journey that went on from here by these crossings is walked again exactly.
+  claim every whole: Journey {
+    if goes_on(old self, route, whole) { succeeds and identical(self, whole) }
+  }
+
+  claim identical(@land, old @land)
+
+  prove every whole: Journey {
+    if goes_on(self, route, whole) { @day == day_after(@land.terrain, whole.stops, @spent.size) }
+  } by {
+    same_stops_same_day(@land.terrain, @stops, whole.stops, @spent.size)
+  }
+
   next = route.first() else return
+  prove every whole: Journey {
+    if goes_on(self, route, whole) {
+      whole.stops[@spent.size] == @at
+        and whole.stops[@spent.size + 1] == next.to
+        and whole.spent[@spent.size] == next.word
+        and @stage() == :walking
+        and @land.terrain.trail_days(@at, next.to) is not none
+        and is_listed(next.word, @land.terrain.subject(@at))
+        and is_listed(next.word, @land.terrain.subject(next.to))
+        and not @spent.has(next.word)
+    }
+  }
+
+  spec before = self
   @cross(next.to, next.word)
+  prove every whole: Journey {
+    if goes_on(before, route, whole) { goes_on(self, route[1..], whole) }
+  }
+
   @follow(route[1..])
 }
 
@@ -136,4 +197,12 @@ pub fn Journey.way_on(self) -> Plan? {
   }
 
   routes.quickest(@land.terrain, @at, @day, @spent)
+}
+
+proof fn same_stops_same_day(terrain: Terrain, a: [Int], b: [Int], count: Int) {
+  require 0 <= count < min(a.size, b.size)
+  require every i in 0..=count { a[i] == b[i] }
+  claim day_after(terrain, a, count) == day_after(terrain, b, count)
+
+  if count > 0 { same_stops_same_day(terrain, a, b, count - 1) }
 }
