@@ -1,3 +1,5 @@
+import codec
+import sha256 { Sha256 }
 import ./journey { Journey }
 
 test "the first land begins with trees, between luggage and dogs" {
@@ -12,6 +14,29 @@ test "an id always gives the same land, and the next id gives another" {
   expect id.next().number == 1 and generate(id.next()) != generate(id)
 }
 
+// A save holds only its land's id. If this fails, then some players' journeys will start afresh,
+// and friends on different versions will get different lands. Only change a digest if that's meant.
+test "every land still has the subjects, drying and trails that saved journeys were made in" {
+  set_time_limit(2m)
+  (season, digest) = each(
+    (Season.early, "cdb0ecf75fcd0a8b"),
+    (Season.dry, "9f7ff1be0f833976"),
+    (Season.drought, "25dfb09e005b5e84"),
+  )
+  var hash = Sha256()
+  for number in 1..=500 {
+    hash.add(outline(generate(LandId { season, number }).terrain) + "\n")
+  }
+
+  expect codec.hex(hash.digest()[..8]) == digest
+}
+
+fn outline(terrain: Terrain) -> Text {
+  holes = terrain.waterholes.map(hole => "{hole.subject.name}:{hole.last_day}")
+  trails = terrain.trails.map(trail => "{trail.a}-{trail.b}:{trail.days}")
+  (holes + trails).join(" ")
+}
+
 test "every land can be made, and walked to the river" {
   set_time_limit(2m)
   season = each(Season.all)
@@ -20,8 +45,16 @@ test "every land can be made, and walked to the river" {
     terrain = land.terrain
     expect Set.of(terrain.waterholes.map(hole => hole.subject)).size == season.columns().sum()
     expect terrain.subject(terrain.river()) == :rivers
+    for hole in terrain.waterholes {
+      own_samples = hole.subject.samples.words().list()
+      expect hole.samples.size == 3 == own_samples.count(sample => hole.samples.has(sample))
+    }
+
     for trail in terrain.trails {
-      expect shared_words(terrain.subject(trail.a), terrain.subject(trail.b)).size >= 3
+      // The map draws every trail, but the rules would only find the first between two places.
+      expect terrain.trails.count(other => other.joins(trail.a, trail.b)) == 1
+      expect shared_words(terrain.subject(trail.a), terrain.subject(trail.b)).size
+        >= if season == :early { 4 } else { 3 }
     }
 
     var journey = Journey(copy land)
