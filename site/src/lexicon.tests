@@ -9,6 +9,27 @@ test "the words of the brief are in the table" {
 expect normalize("\u{a0} TrUnK ") == "trunk"
 expect not is_listed(each("", "trun", "trunks", "oak"), :trees)
 
+// The claims about a crossing trust `is_listed`, so this reads the file in another way.
+test "a word is listed under a subject exactly when its line in the file says so" {
+  for line in source.lines() {
+    (word, _) = line.cut(' ')
+    listed = Subject.all.filter(subject => line.contains("| {subject.name}: "))
+    expect Subject.all.filter(subject => is_listed(word, subject)) == listed
+    senses = listed.map(subject => "{subject.name}: {meaning(word, subject) else ""}")
+    expect line.split_text(" | ").list()[1..].sorted().join("|") == senses.sorted().join("|")
+  }
+}
+
+test "only case and surrounding spaces are ignored in a word" {
+  for entry in entries {
+    word = entry.word
+    for typed in [word, word.upper_ascii(), "\t{word} "] { expect normalize(typed) == word }
+    for typed in ["{word}.", "{word} {word}", "{word[..1]} {word[1..]}", "{word}-"] {
+      expect not is_listed(normalize(typed), entry.senses[0].subject)
+    }
+  }
+}
+
 test "the words are plain, in order, and never repeated" {
   for i, entry in entries {
     expect entry.word.size >= 3 and entry.word.bytes.all(letter => letter is 'a'..='z')
@@ -28,6 +49,16 @@ test "no meaning gives its word away, since hints use them as riddles" {
   })
 
   expect giveaways.map(entry => entry.word) == []
+}
+
+test "no meaning has its subject's title in it, since a riddle may be about a hidden waterhole" {
+  for entry in entries {
+    for sense in entry.senses {
+      title = sense.subject.title.lower_ascii().trim_prefix("the ").trim_suffix("s")
+      words = unicode.split_where(sense.meaning.lower_ascii(), c => not unicode.is_letter(c))
+      expect not " {words.join(" ")} ".replace("s ", " ").contains(" {title} ")
+    }
+  }
 }
 
 test "no sample word is a double meaning" {
