@@ -4,6 +4,8 @@ import ./journey { Refusal }
 import ./lexicon { is_listed, normalize, shared_words }
 import ./subjects { names_too_many }
 
+part secrecy
+
 pub fn days(count: Int) -> Text { count.with_noun("day", "days") }
 
 // A hidden place goes by its sample words.
