@@ -1,13 +1,15 @@
+import random
 import test_tabs { css, open_tab }
 import ./moves { draw_land, draw_move, make_move }
 import ./player { army, dogs, farms, guess, luggage, river, ships, text_of, trees, walk }
 
 test "after any move in any land, a game comes back from its saved text as it was left" (
-  count: u8,
+  seed: u32,
 ) {
-  id = draw_land()
+  var rng = random.new(seed)
+  id = draw_land(edit rng)
   var game = Game(generate(id))
-  for _ in 0..count % 16 { make_move(edit game, draw_move(game)) }
+  for _ in 0..rng.below(16) { make_move(edit game, draw_move(game, edit rng)) }
 
   back = json.decode<Bookmark>(json.encode(Bookmark(id, game))).resume()
   expect (back.journey, back.named, back.was_helped) == (game.journey, game.named, game.was_helped)

@@ -1,5 +1,5 @@
 // Draws the moves of a player who wanders, guesses, blunders and asks for hints, in any land.
-import sim
+import random { Rng }
 import ./game { Game }
 import ./lexicon { entries, is_listed, shared_words }
 import ./seasons { LandId, Season, land_count }
@@ -7,37 +7,40 @@ import ./subjects { Subject }
 
 pub type Move = cross(to: Int, typed: Text) | guess(place: Int, typed: Text) | ask | start_over
 
-// A generated LandId would keep to the first few numbers and the last.
-pub fn draw_land() -> LandId {
-  LandId { season: sim.one_of(Season.all), number: 1 + Sim.below(land_count) }
+pub fn draw_land(edit rng: Rng) -> LandId {
+  LandId { season: one_of(edit rng, Season.all), number: rng.between(1, land_count) }
 }
 
 // The move is one that the page offers, though the rules may refuse it.
-pub fn draw_move(game: Game) -> Move {
+pub fn draw_move(game: Game, edit rng: Rng) -> Move {
   journey = game.journey
   if journey.stage() != :walking { return :start_over }
+  if game.hint is some(hint) and hint.depth != :answer and rng.chance(0.5) { return :ask }
   terrain = journey.land.terrain
-  to = sim.one_of(terrain.neighbors(journey.at))
+  to = one_of(edit rng, terrain.neighbors(journey.at))
   (here, there) = (terrain.subject(journey.at), terrain.subject(to))
+  anything = one_of(edit rng, Subject.all)
   hidden = hidden_places(game)
   way_on = journey.way_on()?.route.first()
 
-  match (Sim.below(12), way_on) {
+  match (rng.below(12), way_on) {
     (0..=3, some(next)) => :cross(next.to, next.word)
     (4 | 5, some(_)) => :ask
     (6, _) if journey.day > 0 => :start_over
     (7 | 8, _) if not hidden.is_empty() => {
-      place = sim.one_of(hidden)
-      :guess(place, sim.one_of([terrain.subject(place), sim.one_of(Subject.all)]).title)
+      place = one_of(edit rng, hidden)
+      :guess(place, one_of(edit rng, [terrain.subject(place), anything]).title)
     }
-    (9, _) => :cross(to, draw_word_under(sim.one_of([here, there, sim.one_of(Subject.all)])))
-    else => :cross(to, " {sim.one_of(shared_words(here, there)).upper_ascii()}")
+    (9, _) => {
+      subject = one_of(edit rng, [here, there, anything])
+      words = entries.map(entry => entry.word).filter(word => is_listed(word, subject))
+      :cross(to, one_of(edit rng, words))
+    }
+    else => :cross(to, " {one_of(edit rng, shared_words(here, there)).upper_ascii()}")
   }
 }
 
-fn draw_word_under(subject: Subject) -> Text {
-  sim.one_of(entries.map(entry => entry.word).filter(word => is_listed(word, subject)))
-}
+fn one_of<T: Copy>(edit rng: Rng, items: [T]) -> T { rng.choice(items) else panic("nothing to choose") }
 
 pub fn hidden_places(game: Game) -> List<Int> {
   places = List.filled_by(game.journey.land.terrain.waterholes.size, place => place)

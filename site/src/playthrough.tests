@@ -1,0 +1,178 @@
+// Plays drawn moves in drawn lands, both on the page and on a Game, whose rules are proved. What
+// the page should then show is worked out here, without the help of wording.stet.
+import json
+import random
+import test_tabs { BrowserTab, css, open_tab }
+import unicode
+import ./bookmark { Bookmark }
+import ./game { Game }
+import ./generator { generate }
+import ./lexicon { normalize, shared_words }
+import ./moves { Move, draw_land, draw_move, hidden_places, make_move }
+import ./player { text_of }
+
+const question_mark = ".emblem path[d*='M9.09 9a3 3 0 0 1 5.83 1']"
+
+// A game takes a few seconds on the page, so the seeds are counted out and not generated.
+test "the page shows a drawn game as it is, and no hidden subject, even after a reload"
+    with test_tabs {
+  set_time_limit(2m)
+  var rng = random.new(each(0..24))
+  id = draw_land(edit rng)
+  var game = Game(generate(id)), moves = List<Move>()
+  tab = open_tab("/")
+  tab.store(:local, "journey", json.encode(Bookmark { land: id }))
+  tab.reload()
+
+  for _ in 0..14 {
+    move = draw_move(game, edit rng)
+    moves.push(move)
+    day_before = game.journey.day
+    make_move(edit game, move)
+    chosen = match move {
+      :cross(place, _) | :guess(place, _) if game.journey.day == day_before => some(place)
+      :ask => game.hint?.next_crossing().to
+      else => none
+    }
+
+    make_move_on_page(tab, move)
+    expect_map(tab, game)
+    expect_panel(tab, game)
+    expect_trails(tab, game, chosen)
+    expect_no_hidden_subject(tab, game, moves)
+    if move is :ask { expect_hint(tab, game) }
+
+    if rng.chance(0.15) {
+      tab.reload()
+      game = Game.resumed(game.journey, game.named.keys(), game.was_helped)
+      expect text_of(tab, "#atlas") == "{id.season.title}, land {id.number}"
+      expect_map(tab, game)
+      expect_panel(tab, game)
+    }
+  }
+}
+
+fn make_move_on_page(tab: BrowserTab, move: Move) {
+  match move {
+    :cross(to, typed) => player.walk(tab, to, typed)
+    :guess(place, typed) => player.guess(tab, place, typed)
+    :ask => tab.click(css("#hint"))
+    :start_over => tab.click("Start over")
+  }
+}
+
+fn shown_name(game: Game, place: Int) -> Text {
+  hole = game.journey.land.terrain.waterholes[place]
+  if game.named.has(place) { hole.subject.title } else { hole.samples.join(", ") }
+}
+
+fn expect_map(tab: BrowserTab, game: Game) {
+  terrain = game.journey.land.terrain
+  var inscriptions = List<Text>(), dry = 0
+  for place, hole in terrain.waterholes {
+    left = hole.last_day - game.journey.day
+    water: Text = match left {
+      _ if place == terrain.river() => "never dries"
+      0 => "last day"
+      1 => "1 day left"
+      _ if left > 1 => "{left} days left"
+      else => "dry"
+    }
+
+    inscriptions.push("{shown_name(game, place).replace(", ", " | ")} | {water}")
+    if water == "dry" { dry += 1 }
+  }
+
+  expect text_of(tab, ".pool text") == inscriptions.join(" | ")
+  expect tab.count(css(".pool.dry")) == dry
+  expect text_of(tab, ".trail .days") == terrain.trails.map(trail => "{trail.days}").join(" | ")
+}
+
+fn expect_panel(tab: BrowserTab, game: Game) {
+  journey = game.journey
+  expect text_of(tab, "#day") == "Day {journey.day}"
+  expect text_of(tab, ".journal h3") == journey.spent.join(" | ").upper_ascii()
+  expect text_of(tab, ".earned") == game.stars().map(star => star.title).join(" | ")
+  expect (tab.count(css("#hint")) == 1)
+    == (journey.stage() == :walking and journey.way_on() is not none)
+  expect tab.count(css(".trail.hinted")) == if game.hint is none { 0 } else { 1 }
+}
+
+// The panel lists every trail from here, or else the two ends of the chosen one.
+fn expect_trails(tab: BrowserTab, game: Game, chosen: Int?) {
+  journey = game.journey
+  terrain = journey.land.terrain
+  neighbors = terrain.neighbors(journey.at)
+  var listed = List<Int>(), footprints = 0
+  if chosen is some(to) and neighbors.has(to) {
+    listed = [journey.at, to]
+    if game.named.has(to) {
+      footprints = shared_words(terrain.subject(journey.at), terrain.subject(to)).size
+    }
+  } else if chosen is none and journey.stage() == :walking {
+    listed = neighbors
+  }
+
+  expect text_of(tab, ".choice b, .overlap p")
+    == listed.map(place => shown_name(game, place)).join(" | ")
+  expect tab.count(css(question_mark)) == listed.count(place => not game.named.has(place))
+  expect tab.count(css(".footprints li")) == footprints
+}
+
+fn expect_hint(tab: BrowserTab, game: Game) {
+  hint = game.hint else panic("a hint was offered, but not given")
+  next = hint.next_crossing()
+  terrain = game.journey.land.terrain
+  here = lexicon.meaning(next.word, terrain.subject(game.journey.at)) else panic("not listed")
+  there = lexicon.meaning(next.word, terrain.subject(next.to)) else panic("not listed")
+  word = next.word.upper_ascii()
+  expect text_of(tab, "#remark") == match hint.depth {
+    :direction => "Head for “{shown_name(game, next.to)}”. That way we can reach the river on day {hint.plan.arrival}."
+    :riddle => "Here: {here} There: {there} {word[..1]}{" _".repeat(word.size - 1)}"
+    :answer => "Ah, I have it. The word is {word}."
+  }
+
+  ends = [min(game.journey.at, next.to), max(game.journey.at, next.to)]
+  label = tab.attribute(css(".trail.hinted"), "aria-label") else ""
+  expect label.starts_with("{ends.map(place => shown_name(game, place)).join(" to ")}: ")
+}
+
+fn expect_no_hidden_subject(tab: BrowserTab, game: Game, moves: [Move]) {
+  terrain = game.journey.land.terrain
+  var screen = tab.screen()
+  for quoted in quotations(game, moves) { screen = screen.replace(quoted, "") }
+  words = unicode.split_where(screen.lower_ascii(), c => not unicode.is_letter(c)).join(" ")
+  titles = terrain.waterholes.map(hole => hole.subject.title)
+  seen = titles.filter(title => screen.contains(title) or words.contains(" {title.lower_ascii()} "))
+  expect seen == game.named.keys().sorted().map(place => titles[place])
+
+  // Nor is it in a tooltip, or given away by its picture on the map.
+  var telltales = List<Text>()
+  for place in hidden_places(game) {
+    title = terrain.subject(place).title
+    for name in ["aria-label", "aria-description", "title", "placeholder"] {
+      telltales.push("[{name}*='{title}' i]")
+    }
+
+    telltales.push("#pool-{place} svg")
+  }
+
+  if not telltales.is_empty() { expect tab.count(css(telltales.join(", "))) == 0 }
+}
+
+// What the player typed, and the table's words and meanings, may have a title in them by chance.
+fn quotations(game: Game, moves: [Move]) -> List<Text> {
+  var words = copy game.journey.spent, quoted = List<Text>()
+  if game.hint is some(hint) { words.push(hint.next_crossing().word) }
+  for move in moves {
+    if move is :cross(_, typed) { quoted.push(normalize(typed).upper_ascii()) }
+    if move is :guess(_, typed) { quoted.push("“{typed}” stirs no memory") }
+  }
+
+  for word in words {
+    quoted.extend(lexicon.senses(word).map(sense => sense.meaning))
+    quoted.push(word.upper_ascii())
+  }
+
+  quoted
+}
