@@ -1,9 +1,16 @@
 import icons { Icon }
 import ./atlas { Atlas }
+import ./game { Game }
+import ./lexicon { normalize }
 import ./map { LandMap }
 import ./memory { WordBook }
 import ./panel { Panel }
 import ./play
+
+// Whichever handler asks, she only remembers a word once a crossing on it has been accepted.
+claim before memory.remember(word) {
+  any Game.cross(_, _, typed) returned _ { word == normalize(typed) }
+}
 
 view Page() {
   var shows_atlas = false

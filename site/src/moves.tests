@@ -40,7 +40,9 @@ pub fn draw_move(game: Game, edit rng: Rng) -> Move {
   }
 }
 
-fn one_of<T: Copy>(edit rng: Rng, items: [T]) -> T { rng.choice(items) else panic("nothing to choose") }
+fn one_of<T: Copy>(edit rng: Rng, items: [T]) -> T {
+  rng.choice(items) else panic("nothing to choose")
+}
 
 pub fn hidden_places(game: Game) -> List<Int> {
   places = List.filled_by(game.journey.land.terrain.waterholes.size, place => place)

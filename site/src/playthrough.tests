@@ -41,6 +41,7 @@ test "the page shows a drawn game as it is, and no hidden subject, even after a 
     expect_trails(tab, game, chosen)
     expect_no_hidden_subject(tab, game, moves)
     if move is :ask { expect_hint(tab, game) }
+    expect_saved(tab, game)
 
     if rng.chance(0.15) {
       tab.reload()
@@ -135,6 +136,11 @@ fn expect_hint(tab: BrowserTab, game: Game) {
   ends = [min(game.journey.at, next.to), max(game.journey.at, next.to)]
   label = tab.attribute(css(".trail.hinted"), "aria-label") else ""
   expect label.starts_with("{ends.map(place => shown_name(game, place)).join(" to ")}: ")
+}
+
+fn expect_saved(tab: BrowserTab, game: Game) {
+  back = json.decode<Bookmark>(tab.stored(:local, "journey") else "").resume()
+  expect (back.journey, back.named, back.was_helped) == (game.journey, game.named, game.was_helped)
 }
 
 fn expect_no_hidden_subject(tab: BrowserTab, game: Game, moves: [Move]) {
