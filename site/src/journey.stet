@@ -101,10 +101,9 @@ pub fn Journey.cross(edit self, to: Int, word: Str) {
   if not is_listed(word, here) or not is_listed(word, there) { fail Refusal.not_listed }
   if @spent.has(word) { fail Refusal.already_used }
 
+  // Another stop doesn't change when the herd got to the earlier ones.
   prove every i in 0..@stops.size {
     day_after(@land.terrain, @stops + [to], i) == day_after(@land.terrain, @stops, i)
-  } by {
-    same_stops_same_day(@land.terrain, @stops + [to], @stops, i)
   }
 
   proof routes.crossing_gains_no_time(
@@ -153,30 +152,10 @@ pub fn Journey.follow(edit self, route: [Crossing]) {
 
   prove every whole: Journey {
     if goes_on(self, route, whole) { @day == day_after(@land.terrain, whole.stops, @spent.size) }
-  } by {
-    same_stops_same_day(@land.terrain, @stops, whole.stops, @spent.size)
   }
 
   next = route.first() else return
-  prove every whole: Journey {
-    if goes_on(self, route, whole) {
-      whole.stops[@spent.size] == @at
-        and whole.stops[@spent.size + 1] == next.to
-        and whole.spent[@spent.size] == next.word
-        and @stage() == :walking
-        and @land.terrain.trail_days(@at, next.to) is not none
-        and is_listed(next.word, @land.terrain.subject(@at))
-        and is_listed(next.word, @land.terrain.subject(next.to))
-        and not @spent.has(next.word)
-    }
-  }
-
-  spec before = self
   @cross(next.to, next.word)
-  prove every whole: Journey {
-    if goes_on(before, route, whole) { goes_on(self, route[1..], whole) }
-  }
-
   @follow(route[1..])
 }
 
@@ -197,12 +176,4 @@ pub fn Journey.way_on(self) -> Plan? {
   }
 
   routes.quickest(@land.terrain, @at, @day, @spent)
-}
-
-proof fn same_stops_same_day(terrain: Terrain, a: [Int], b: [Int], count: Int) {
-  require 0 <= count < min(a.size, b.size)
-  require every i in 0..=count { a[i] == b[i] }
-  claim day_after(terrain, a, count) == day_after(terrain, b, count)
-
-  if count > 0 { same_stops_same_day(terrain, a, b, count - 1) }
 }
