@@ -152,7 +152,8 @@ fn expect_no_hidden_subject(tab: BrowserTab, game: Game, moves: [Move]) {
   seen = titles.filter(title => screen.contains(title) or words.contains(" {title.lower_ascii()} "))
   expect seen == game.named.keys().sorted().map(place => titles[place])
 
-  // Nor is it in a tooltip, or given away by its picture on the map.
+  // Nor is it in a tooltip, or given away by its picture on the map. A test can't read an SVG
+  // tooltip, so a hidden pool mustn't have one.
   var telltales = List<Text>()
   for place in hidden_places(game) {
     title = terrain.subject(place).title
@@ -160,7 +161,7 @@ fn expect_no_hidden_subject(tab: BrowserTab, game: Game, moves: [Move]) {
       telltales.push("[{name}*='{title}' i]")
     }
 
-    telltales.push("#pool-{place} svg")
+    for tag in ["svg", "title", "desc"] { telltales.push("#pool-{place} {tag}") }
   }
 
   if not telltales.is_empty() { expect tab.count(css(telltales.join(", "))) == 0 }
