@@ -93,6 +93,8 @@ pub fn Journey.cross(edit self, to: Int, word: Str) {
       and @spent == old @spent + [word]
   }
 
+  // The page's warning goes by `would_find_water`, so no herd is stranded without one.
+  claim if succeeds { (@stage() != :stranded) == old @would_find_water(to) }
   claim identical(@land, old @land)
 
   if @stage() != :walking { fail Refusal.journey_over }

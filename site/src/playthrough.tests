@@ -118,6 +118,8 @@ fn expect_trails(tab: BrowserTab, game: Game, chosen: Int?) {
     == listed.map(place => shown_name(game, place)).join(" | ")
   expect tab.count(css(question_mark)) == listed.count(place => not game.named.has(place))
   expect tab.count(css(".footprints li")) == footprints
+  expect tab.count(css(".choice.dry, .alert.danger"))
+    == listed.count(place => place != journey.at and not journey.would_find_water(place))
 }
 
 fn expect_hint(tab: BrowserTab, game: Game) {
