@@ -57,33 +57,67 @@ guess that uses none of them, such as `where people live` for Houses, is still t
 
 ## What's proved
 
-- While the herd is walking, a crossing along a trail is accepted exactly when its word is listed
-  under both subjects and isn't spent. A refused crossing leaves the journey as it was, and no
-  journey has the same word twice (journey.stet).
-- Every land has an open route from the start: one that keeps to the trails, finds water at each
-  stop, and has a different, listed word for each crossing (land.stet, routes.stet). This is checked
-  each time that a land is made, and one that fails is drawn again.
-- An open route really can be walked. Each of its crossings is accepted, and it ends at the river
-  (journey.stet).
-- A hint's route is open from where the herd is now, on this day, with the words that are left. If
-  any route is open, asking gives a hint (game.stet).
-- The search finds the quickest open route, and says that there's none only when that's so
-  (routes.stet).
-- A guess uncovers its waterhole exactly when it's judged right for that waterhole's subject. It
-  never uncovers another, and takes no days (game.stet). That the judging follows the rule above is
-  only tested.
-- No guess is right for more than three subjects (subjects.stet).
+**Crossings** (game.stet, journey.stet)
 
-The proofs cover calls that return. They share with the code the small functions that look up a
-word, a place's subject and a trail's length.
+- While the herd is walking, a crossing along a trail is accepted exactly when its word is listed
+  under both subjects and isn't spent. It takes the trail's days. A refused crossing changes nothing
+  in the game, and no journey has the same word twice.
+- A crossing strands the herd exactly when the check behind the page's warning said that it would.
+  That the page shows the warning is only tested.
+- The page only adds a word to her memory after a crossing on it has been accepted (app.stet).
+
+**Routes, hints and stars** (routes.stet, land.stet, journey.stet, game.stet)
+
+- Every land has an open route from the start: one that keeps to the trails, finds water at each
+  stop, and has a different, listed word for each crossing. This is checked each time that a land is
+  made, and one that fails is drawn again.
+- An open route really can be walked. Each of its crossings is accepted, and it ends at the river.
+- The search finds the quickest open route, and says that there's none only when that's so. No
+  journey can beat its land's best time, however it wanders.
+- A hint's route is open from where the herd is now, on this day, with the words that are left, and
+  none is quicker. If any route is open, asking gives a hint. It takes no days.
+- The first star is earned exactly at the river. The second also needs that no route from the start
+  is quicker, and the third that no hint was given since the herd last set out.
+
+**Named places** (game.stet, subjects.stet)
+
+- A new game names just the start, its neighbors and the river. An accepted crossing adds just the
+  place reached. A refused crossing, a hint and starting over leave the named places as they were.
+- A guess uncovers its waterhole exactly when it's judged right for that waterhole's subject, and
+  changes nothing else. That the judging follows the rule above is only tested.
+- No guess is right for more than three subjects.
+
+**Hidden subjects** (secrecy.stet)
+
+- A place's name, its water, its outlook, the remark after a crossing, a hint's sentence and a
+  refusal all read the same whatever the hidden subjects are, apart from these clues: the samples,
+  whether there's still a way to the river, a hint's way, day and word, a riddle's meaning, and
+  whether a refused word or its singular is listed at the far waterhole. What the views draw around
+  those sentences is only tested.
+
+**Saving** (bookmark.stet)
+
+- Any game, resumed from its bookmark in the same land, has the same journey, the same named places
+  and the same claim to the third star. A hint that was showing isn't kept. That the page stores the
+  bookmark, reads it back and makes the same land again is only tested.
+
+The proofs cover calls that return. They share with the code the small functions that look up a word
+and a place's subject, and that tidy what's typed. The claim on her memory also trusts Stet's
+experimental model of a page.
 
 ## What's only tested
 
-- Those lookups, reading the table, and tidying what's typed.
+- Reading the table and looking a word up, against every line of the file, and tidying what's typed.
 - Judging a guess, on phrases drawn at random around known subjects, and the reply to a wrong one.
 - That making a land comes to an end. A test makes all 1,500, and walks each to the river.
-- The stars, saving and loading, and all that the page draws and says, including that it keeps a
-  hidden subject's name to itself.
+- That the lands stay the same. A digest pins the subjects, drying and trails of all 1,500.
+- That a game comes back from its saved text, on drawn games in drawn lands. A save from this
+  version, damaged saves and two open tabs are tried on the page.
+- All that the page draws and says, and the order of the three hints. Besides fixed journeys, 24
+  drawn games in drawn lands are played on the page, with reloads. After each move, the map, the
+  panel and the save have to match the game, and no hidden subject's title or picture may show.
+- That no meaning has its own subject's title in it. A riddle can still use another of the subject's
+  names, as in "a soldier's equipment", and a hint's word can be one, as SHIP is.
 
 Nothing checks that the table's meanings are good English.
 
@@ -96,12 +130,13 @@ It's all in site/src.
 | Words | meanings.txt, subjects, lexicon |
 | Rules | terrain, routes, land, journey, game, bookmark |
 | Making lands | seasons, layout, generator |
-| State and sentences | play, wording |
+| State and sentences | play, wording, secrecy |
 | The map | map, scenery, trails, pool, herd, emblems |
 | The rest of the page | app, panel, crossing, guessing, ending, journal, atlas, memory |
 
 To add a word, add a line to meanings.txt, in alphabetical order. Lands are made from the table, so
-that can change them. A saved journey that no longer fits its land starts afresh.
+that can change them. The digests in generator.tests then fail, and should only be replaced if that's
+meant, since a saved journey that no longer fits its land starts afresh.
 
 The page uses Stet's look, icons, dialog and extra/zoomable. It leaves combobox, since suggestions
 would give the answers away, and toasts, since a reply should stay by its field while you think. It
