@@ -55,6 +55,14 @@ test "punctuation spoils a crossing's word, unlike a guess" {
   expect text_of(tab, "#day") == "Day 1"
 }
 
+test "a good word that's pasted with many spaces before it is accepted" {
+  tab = open_tab("/")
+  pick(tab, luggage)
+  tab.paste(css("#word"), "{" ".repeat(22)}trunk")
+  tab.press("enter")
+  expect text_of(tab, "#word-mistake") == "" and text_of(tab, "#day") == "Day 1"
+}
+
 test "a spent word is crossed out, and refused" {
   tab = open_tab("/")
   walk(tab, luggage, "trunk")
