@@ -63,6 +63,17 @@ test "a good word that's pasted with many spaces before it is accepted" {
   expect text_of(tab, "#word-mistake") == "" and text_of(tab, "#day") == "Day 1"
 }
 
+test "a crossing is judged on all that's in the field, however long it is" {
+  gap = " ".repeat(each(1, 10, 100, 1000, 10000))
+  tab = open_tab("/")
+  pick(tab, luggage)
+  for (typed, day) in [("trunk{gap}x", 0), ("x{gap}trunk", 0), ("{gap}trunk{gap}", 1)] {
+    tab.paste(css("#word"), typed)
+    tab.press("enter")
+    expect text_of(tab, "#day") == "Day {day}"
+  }
+}
+
 test "a spent word is crossed out, and refused" {
   tab = open_tab("/")
   walk(tab, luggage, "trunk")
