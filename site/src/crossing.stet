@@ -63,7 +63,6 @@ pub view CrossingForm(to: Int) {
       <input
         id="word"
         value={edit @typed}
-        maxlength="24"
         autocomplete="off"
         autocapitalize="none"
         spellcheck="false"
