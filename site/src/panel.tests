@@ -1,5 +1,5 @@
 import test_tabs { css, open_tab }
-import ./player { dogs, houses, text_of, walk }
+import ./player { dogs, guess, houses, ships, text_of, walk }
 
 with test_tabs
 
@@ -30,4 +30,26 @@ test "a hint passes over a dead end, and there's none to give from one" {
   expect text_of(tab, "#remark")
     == "COAT brought us to water, but I know no way from here to the river in time."
   expect tab.count(css("#hint")) == 0
+}
+
+test "a hint is still there after a reload, and the next one goes further" {
+  tab = open_tab("/")
+  tab.click("Hint: which way?")
+  tab.click("Hint: a riddle")
+  riddle = text_of(tab, "#remark")
+  tab.reload()
+  expect text_of(tab, "#remark") == riddle
+  expect tab.attribute(css(".trail.hinted"), "aria-label") == "Trees to Luggage: 1 day"
+  tab.click("Hint: the word")
+  expect text_of(tab, "#remark") == "Ah, I have it. The word is BOX."
+}
+
+test "a riddle is still there after a right guess" {
+  tab = open_tab("/")
+  walk(tab, dogs, "bark")
+  tab.click("Hint: which way?")
+  tab.click("Hint: a riddle")
+  riddle = text_of(tab, "#remark")
+  guess(tab, ships, "ships")
+  expect text_of(tab, "#remark") == "Ships, of course! It all comes back to me. {riddle}"
 }
