@@ -48,9 +48,10 @@ fn Bookmark.resume_in(self, take land: Land) -> Game {
   Game.resumed(journey, @named, @was_helped)
 }
 
-// A hint isn't saved, though its cost is.
+// Only the order in which the places were named may differ.
 spec fn is_as_left(back: Game, left: Game) -> Bool {
   identical(back.journey, left.journey)
+    and identical(back.hint, left.hint)
     and back.was_helped == left.was_helped
     and every place: Int { back.named.has(place) == left.named.has(place) }
 }

@@ -12,7 +12,7 @@ test "after any move in any land, a game comes back from its saved text as it wa
   for _ in 0..rng.below(16) { make_move(edit game, draw_move(game, edit rng)) }
 
   back = json.decode<Bookmark>(json.encode(Bookmark(id, game))).resume()
-  expect (back.journey, back.named, back.was_helped) == (game.journey, game.named, game.was_helped)
+  expect back == game
 }
 
 test "a save that's already in someone's browser still loads" with test_tabs {

@@ -40,12 +40,11 @@ test "the page shows a drawn game as it is, and no hidden subject, even after a 
     expect_panel(tab, game)
     expect_trails(tab, game, chosen)
     expect_no_hidden_subject(tab, game, moves)
-    if move is :ask { expect_hint(tab, game) }
+    if move is :ask { expect text_of(tab, "#remark") == hint_sentence(game) }
     expect_saved(tab, game)
 
     if rng.chance(0.15) {
       tab.reload()
-      game = Game.resumed(game.journey, game.named.keys(), game.was_helped)
       expect text_of(tab, "#atlas") == "{id.season.title}, land {id.number}"
       expect_map(tab, game)
       expect_panel(tab, game)
@@ -97,6 +96,7 @@ fn expect_panel(tab: BrowserTab, game: Game) {
   expect (tab.count(css("#hint")) == 1)
     == (journey.stage() == :walking and journey.way_on() is not none)
   expect tab.count(css(".trail.hinted")) == if game.hint is none { 0 } else { 1 }
+  if game.hint is some(hint) { expect_hint(tab, game, hint.next_crossing().to) }
 }
 
 // The panel lists every trail from here, or else the two ends of the chosen one.
@@ -122,27 +122,30 @@ fn expect_trails(tab: BrowserTab, game: Game, chosen: Int?) {
     == listed.count(place => place != journey.at and not journey.would_find_water(place))
 }
 
-fn expect_hint(tab: BrowserTab, game: Game) {
+fn hint_sentence(game: Game) -> Text {
   hint = game.hint else panic("a hint was offered, but not given")
   next = hint.next_crossing()
   terrain = game.journey.land.terrain
   here = lexicon.meaning(next.word, terrain.subject(game.journey.at)) else panic("not listed")
   there = lexicon.meaning(next.word, terrain.subject(next.to)) else panic("not listed")
   word = next.word.upper_ascii()
-  expect text_of(tab, "#remark") == match hint.depth {
+  match hint.depth {
     :direction => "Head for “{shown_name(game, next.to)}”. That way we can reach the river on day {hint.plan.arrival}."
     :riddle => "Here: {here} There: {there} {word[..1]}{" _".repeat(word.size - 1)}"
     :answer => "Ah, I have it. The word is {word}."
   }
+}
 
-  ends = [min(game.journey.at, next.to), max(game.journey.at, next.to)]
+// A hint stays in sight until the herd walks or starts over, whatever else the player does.
+fn expect_hint(tab: BrowserTab, game: Game, to: Int) {
+  expect text_of(tab, "#remark").ends_with(hint_sentence(game))
+  ends = [min(game.journey.at, to), max(game.journey.at, to)]
   label = tab.attribute(css(".trail.hinted"), "aria-label") else ""
   expect label.starts_with("{ends.map(place => shown_name(game, place)).join(" to ")}: ")
 }
 
 fn expect_saved(tab: BrowserTab, game: Game) {
-  back = json.decode<Bookmark>(tab.stored(:local, "journey") else "").resume()
-  expect (back.journey, back.named, back.was_helped) == (game.journey, game.named, game.was_helped)
+  expect json.decode<Bookmark>(tab.stored(:local, "journey") else "").resume() == game
 }
 
 fn expect_no_hidden_subject(tab: BrowserTab, game: Game, moves: [Move]) {
