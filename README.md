@@ -19,7 +19,7 @@ been tried in Chromium.
   costs nothing.
 - **Guess a distant waterhole's subject** from its three sample words. When the herd is next to it,
   you'll then see the first letter and the length of each word that leads there.
-- **Ask for a hint** to get the way, then a riddle, and then the word.
+- **Ask for a hint** to get the way, then a riddle, and then the word. It stays until the herd walks.
 - **Earn three stars:** for reaching the river, for the quickest route, and for needing no hint.
   Starting over gives back your words and forgives your hints, and named places stay named.
 
@@ -97,9 +97,9 @@ guess that uses none of them, such as `where people live` for Houses, is still t
 
 **Saving** (bookmark.stet)
 
-- Any game, resumed from its bookmark in the same land, has the same journey, the same named places
-  and the same claim to the third star. A hint that was showing isn't kept. That the page stores the
-  bookmark, reads it back and makes the same land again is only tested.
+- Any game, resumed from its bookmark in the same land, has the same journey, the same named places,
+  the same hint and the same claim to the third star. That the page stores the bookmark, reads it
+  back and makes the same land again is only tested.
 
 The proofs cover calls that return. They share with the code the small functions that look up a word
 and a place's subject, and that tidy what's typed. The claim on her memory also trusts Stet's

@@ -1,6 +1,6 @@
 // What's saved of a game. Its crossings are made again on loading, so a save can't break the rules.
 import json { Json }
-import ./game { Game }
+import ./game { Game, HintDepth }
 import ./generator { generate }
 import ./journey { Journey, goes_on }
 import ./land { Land }
@@ -12,6 +12,7 @@ pub data Bookmark {
   crossings: List<Crossing> = [],
   named: List<Int> = [],
   was_helped: Bool = false,
+  hint: HintDepth? = none,
 }
 
 Bookmark is Json
@@ -19,6 +20,7 @@ Bookmark is Json
 spec fn Bookmark.describes(self, game: Game) -> Bool {
   goes_on(Journey(game.journey.land), @crossings, game.journey)
     and @was_helped == game.was_helped
+    and @hint == game.hint?.depth
     and every place: Int { @named.has(place) == game.named.has(place) }
 }
 
@@ -31,7 +33,13 @@ pub fn Bookmark.new(land: LandId, game: Game) -> Bookmark {
     word: journey.spent[i],
   })
 
-  Bookmark { land, crossings, named: game.named.keys(), was_helped: game.was_helped }
+  Bookmark {
+    land,
+    crossings,
+    named: game.named.keys(),
+    was_helped: game.was_helped,
+    hint: game.hint?.depth,
+  }
 }
 
 pub fn Bookmark.resume(self) -> Game { @resume_in(generate(@land)) }
@@ -45,7 +53,7 @@ fn Bookmark.resume_in(self, take land: Land) -> Game {
 
   var journey = Journey(land)
   journey.follow(@crossings) catch _ { return Game(journey.land) }
-  Game.resumed(journey, @named, @was_helped)
+  Game.resumed(journey, @named, @was_helped, @hint)
 }
 
 // Only the order in which the places were named may differ.

@@ -77,9 +77,10 @@ test "a save that's damaged or breaks the rules starts afresh" with test_tabs {
       `{"crossings":[{"to":1,"word":"trunk"},{"to":0,"word":"trunk"}]}`,
       `{"crossings":[{"to":99,"word":"trunk"}]}`,
       `{"named":[-1,99]}`,
+      `{"hint":"answer","was_helped":false}`,
     ),
   )
   tab.reload()
-  expect text_of(tab, "#day") == "Day 0"
+  expect text_of(tab, "#day") == "Day 0" and tab.is_visible("Hint: which way?")
   expect text_of(tab, ".pool .title") == "Trees | Luggage | Dogs | Rivers"
 }

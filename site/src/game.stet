@@ -1,4 +1,5 @@
 // A journey, together with what the player has learned on it.
+import json { Json }
 import ./journey { Journey }
 import ./land { Land }
 import ./lexicon { is_listed, normalize }
@@ -7,9 +8,17 @@ import ./terrain { Crossing, start }
 
 // Each hint at one waterhole tells more than the last.
 pub type HintDepth = direction | riddle | answer
+HintDepth is Json
+
 pub data Hint { plan: Plan, depth: HintDepth }
 
 pub fn Hint.next_crossing(self) -> Crossing { @plan.route[0] }
+
+// Returns none if the herd has arrived, or has no way on.
+fn hint_for(journey: Journey, depth: HintDepth) -> Hint? {
+  plan = try journey.way_on()
+  if plan.route.is_empty() { none } else { Hint { plan, depth } }
+}
 
 // `named` has the places whose subjects are shown.
 pub type Game {
@@ -33,6 +42,8 @@ pub type Game {
         @journey.land.terrain, @journey.at, @journey.day, @journey.spent, hint.plan.arrival,
       )
   }
+  // A hint can be worked out again from its depth, so that's all that a bookmark keeps.
+  claim if @hint is some(hint) { @journey.way_on() == hint.plan }
   // No hint is free.
   claim @hint is none or @was_helped
 
@@ -55,19 +66,30 @@ pub fn Game.new(land: Land) -> Game {
         or place == land.terrain.river())
   }
 
-  Game.resumed(Journey(land), [], false)
+  Game.resumed(Journey(land), [], false, none)
 }
 
-pub fn Game.resumed(take journey: Journey, named: [Int], was_helped: Bool) -> Game {
-  claim identical(result.journey, journey)
-    and result.hint is none
-    and result.was_helped == was_helped
+pub fn Game.resumed(
+  take journey: Journey,
+  named: [Int],
+  was_helped: Bool,
+  depth: HintDepth?,
+) -> Game {
+  claim identical(result.journey, journey) and result.was_helped == was_helped
+  claim result.hint?.depth
+    == if was_helped and journey.way_on() is some(plan) and not plan.route.is_empty() {
+      depth
+    } else {
+      none
+    }
+
   claim every place: Int {
     result.named.has(place) == (named.has(place) or needs_no_guess(journey, place))
   }
 
   near = journey.land.terrain.neighbors(start) + [journey.land.terrain.river()] + journey.stops
-  Game { journey, named: Set.of(near + named), was_helped }
+  hint = if was_helped and depth is some(asked) { hint_for(journey, asked) } else { none }
+  Game { journey, named: Set.of(near + named), hint, was_helped }
 }
 
 // The herd learns a place's subject by getting there.
@@ -139,15 +161,14 @@ pub fn Game.ask_for_hint(edit self) {
   // Asking costs the third star only if there's a hint to give.
   claim if @hint is none { identical(self, old self) }
 
-  plan = @journey.way_on() else return
-  if plan.route.is_empty() { return }
   depth: HintDepth = match @hint?.depth {
     none => :direction
     some(:direction) => :riddle
     else => :answer
   }
 
-  @hint = Hint { plan, depth }
+  hint = hint_for(@journey, depth) else return
+  @hint = hint
   @was_helped = true
 }
 

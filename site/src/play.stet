@@ -15,10 +15,10 @@ pub var land_id = @saved.value.land
 pub var game = @saved.value.resume()
 
 // The waterhole that the player is looking at.
-pub var chosen: Int? = none
+pub var chosen: Int? = hinted_place(@game)
 
 // What the Matriarch said last.
-pub var remark: Text = wording.situation(@game)
+pub var remark: Text = wording.remark(@game)
 
 pub live journey = @game.journey
 pub live terrain = @journey.land.terrain
@@ -38,17 +38,14 @@ pub fn cross(to: Int, typed: Str) {
 // Returns whether the guess was right.
 pub fn guess(place: Int, typed: Str) -> Bool {
   if not @game.guess(place, typed) { return false }
-  @remark = "{wording.place_name(@game, place)}, of course! It all comes back to me."
+  @remark = wording.right_guess(@game, place)
   save()
   true
 }
 
 pub fn ask_for_hint() {
   @game.ask_for_hint()
-  hint = @game.hint else return
-  @chosen = hint.next_crossing().to
-  @remark = wording.advice(@game, hint)
-  save()
+  settle()
 }
 
 pub fn start_over() {
@@ -63,9 +60,11 @@ pub fn set_out(id: LandId) {
 }
 
 fn settle() {
-  @chosen = none
-  @remark = wording.situation(@game)
+  @chosen = hinted_place(@game)
+  @remark = wording.remark(@game)
   save()
 }
+
+fn hinted_place(game: Game) -> Int? { game.hint?.next_crossing().to }
 
 fn save() { @saved.set(Bookmark(@land_id, @game)) }

@@ -34,7 +34,17 @@ pub fn outlook(game: Game, place: Int) -> Text {
   "{days(length)} away, {water} when we arrive"
 }
 
-pub fn situation(game: Game) -> Text {
+// A hint has been paid for, so she goes on saying it until the herd walks.
+pub fn remark(game: Game) -> Text {
+  if game.hint is some(hint) { advice(game, hint) } else { situation(game) }
+}
+
+pub fn right_guess(game: Game, place: Int) -> Text {
+  cheer = "{place_name(game, place)}, of course! It all comes back to me."
+  if game.hint is some(hint) { "{cheer}\n{advice(game, hint)}" } else { cheer }
+}
+
+fn situation(game: Game) -> Text {
   journey = game.journey
   spent = journey.spent.last()
     else return "I remember each waterhole as a subject. Give me a word that belongs to two, and I will walk between them. We must reach the river before the pools dry."
@@ -48,7 +58,7 @@ pub fn situation(game: Game) -> Text {
   }
 }
 
-pub fn advice(game: Game, hint: Hint) -> Text {
+fn advice(game: Game, hint: Hint) -> Text {
   next = hint.next_crossing()
   match hint.depth {
     :direction => "Head for “{place_name(game, next.to)}”. That way we can reach the river on day {hint.plan.arrival}."
