@@ -1,7 +1,9 @@
 import random
 import test_tabs { css, open_tab }
 import ./moves { draw_land, draw_move, make_move }
-import ./player { army, dogs, farms, guess, luggage, river, ships, text_of, trees, walk }
+import ./player {
+  army, dogs, farms, guess, luggage, river, ships, text_of, trees, walk, walk_quickest_route,
+}
 
 test "after any move in any land, a game comes back from its saved text as it was left" (
   seed: u32,
@@ -44,6 +46,17 @@ test "with two tabs open, the journey that moved last is kept" with test_tabs {
   walk(second, ships, "oak")
   second.reload()
   expect text_of(second, ".journal h3") == "TRUNK | KIT" and text_of(second, "#day") == "Day 3"
+}
+
+test "a tab that was left open doesn't wipe out the journey that went on in another"
+    with test_tabs {
+  (forgotten, played) = (open_tab("/"), open_tab("/"))
+  walk_quickest_route(played)
+  played.click("Harder")
+  played.close()
+  forgotten.click(css("#hint"))
+  forgotten.reload()
+  expect text_of(forgotten, "#atlas") == "The dry months, land 1"
 }
 
 test "a reload keeps the day, the spent words, the guesses, the hint's cost and the land"
