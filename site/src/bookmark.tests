@@ -59,6 +59,14 @@ test "a tab that was left open doesn't wipe out the journey that went on in anot
   expect text_of(forgotten, "#atlas") == "The dry months, land 1"
 }
 
+test "a tab that slept through another's moves catches up when it's shown" with test_tabs {
+  tab = open_tab("/")
+  tab.hide()
+  tab.store(:local, "journey", `{"crossings":[{"to":1,"word":"trunk"}]}`, is_heard: false)
+  tab.show()
+  expect text_of(tab, ".journal h3") == "TRUNK"
+}
+
 test "a reload keeps the day, the spent words, the guesses, the hint's cost and the land"
     with test_tabs {
   tab = open_tab("/")

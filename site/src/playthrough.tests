@@ -52,6 +52,27 @@ test "the page shows a drawn game as it is, and no hidden subject, even after a 
   }
 }
 
+test "no move is lost, whichever tab it's made in" with test_tabs {
+  set_time_limit(2m)
+  var rng = random.new(each(100..104))
+  id = draw_land(edit rng)
+  var game = Game(generate(id))
+  tabs = [open_tab("/"), open_tab("/")]
+  tabs[0].store(:local, "journey", json.encode(Bookmark { land: id }))
+  for tab in tabs { tab.reload() }
+
+  for _ in 0..14 {
+    move = draw_move(game, edit rng)
+    make_move(edit game, move)
+    make_move_on_page(tabs[rng.below(tabs.size)], move)
+    expect_saved(tabs[0], game)
+    for tab in tabs {
+      expect_map(tab, game)
+      expect_panel(tab, game)
+    }
+  }
+}
+
 fn make_move_on_page(tab: BrowserTab, move: Move) {
   match move {
     :cross(to, typed) => player.walk(tab, to, typed)
