@@ -24,8 +24,8 @@ been tried in Chromium.
   Starting over gives back your words and forgives your hints, and named places stay named.
 
 There are 533 words in 30 subjects, and 500 numbered lands in each of three seasons. The browser
-keeps your journey, and collects every word that you've crossed on under "Her memory". With two tabs
-open, it keeps the journey that moved last.
+keeps your journey, and collects every word that you've crossed on under "Her memory". Every open tab
+shows the same journey.
 
 ## How a guess is judged
 
@@ -111,8 +111,8 @@ experimental model of a page.
 - Judging a guess, on phrases drawn at random around known subjects, and the reply to a wrong one.
 - That making a land comes to an end. A test makes all 1,500, and walks each to the river.
 - That the lands stay the same. A digest pins the subjects, drying and trails of all 1,500.
-- That a game comes back from its saved text, on drawn games in drawn lands. A save from this
-  version, damaged saves and two open tabs are tried on the page.
+- That a game comes back from its saved text, on drawn games in drawn lands. An older save and
+  damaged saves are tried on the page, and so are drawn games that move between two tabs.
 - All that the page draws and says, and the order of the three hints. Besides fixed journeys, 24
   drawn games in drawn lands are played on the page, with reloads. After each move, the map, the
   panel and the save have to match the game, and no hidden subject's title or picture may show.

@@ -35,17 +35,26 @@ test "a save that's already in someone's browser still loads" with test_tabs {
   expect text_of(tab, ".earned") == "Reached the river | By the quickest route"
 }
 
-test "with two tabs open, the journey that moved last is kept" with test_tabs {
+test "two tabs play one journey, and a hint in either costs the star" with test_tabs {
   (first, second) = (open_tab("/"), open_tab("/"))
   walk(first, luggage, "trunk")
-  walk(second, dogs, "bark")
-  expect text_of(open_tab("/"), ".journal h3") == "BARK"
+  walk(second, army, "kit")
+  second.click(css("#hint"))
+  walk(first, farms, "field")
+  walk(first, river, "fork")
+  for tab in [first, second, open_tab("/")] {
+    expect text_of(tab, ".journal h3") == "TRUNK | KIT | FIELD | FORK"
+    expect text_of(tab, ".earned") == "Reached the river | By the quickest route"
+  }
+}
 
-  // The first tab has gone on with its own journey. A refused word isn't a move.
-  walk(first, army, "kit")
-  walk(second, ships, "oak")
-  second.reload()
-  expect text_of(second, ".journal h3") == "TRUNK | KIT" and text_of(second, "#day") == "Day 3"
+test "a journey goes on if its save is erased or damaged meanwhile" with test_tabs {
+  tab = open_tab("/")
+  walk(tab, luggage, "trunk")
+  tab.store(:local, "journey", each(none, some("nonsense")))
+  walk(tab, army, "kit")
+  tab.reload()
+  expect text_of(tab, ".journal h3") == "TRUNK | KIT"
 }
 
 test "a tab that was left open doesn't wipe out the journey that went on in another"
@@ -65,6 +74,16 @@ test "a tab that slept through another's moves catches up when it's shown" with 
   tab.store(:local, "journey", `{"crossings":[{"to":1,"word":"trunk"}]}`, is_heard: false)
   tab.show()
   expect text_of(tab, ".journal h3") == "TRUNK"
+}
+
+test "a move that couldn't be saved isn't undone by a look at another tab" with test_tabs {
+  tab = open_tab("/")
+  walk(tab, luggage, "trunk")
+  tab.set_storage_full(true)
+  walk(tab, army, "kit")
+  tab.hide()
+  tab.show()
+  expect text_of(tab, ".journal h3") == "TRUNK | KIT"
 }
 
 test "a reload keeps the day, the spent words, the guesses, the hint's cost and the land"

@@ -13,6 +13,7 @@ test "a refused word isn't remembered" {
 test "words from two tabs are all kept, once each, with every meaning" {
   (first, second) = (open_tab("/"), open_tab("/"))
   walk(first, luggage, "trunk")
+  second.click("Start over")
   walk(second, dogs, "bark")
   first.click("Start over")
   walk(first, luggage, "TRUNK")

@@ -8,8 +8,8 @@ import ./memory
 import ./seasons { LandId }
 import ./wording
 
-// Each tab plays its own game, and the one that moved last is the one that's kept.
-live saved = storage.slot("journey", Bookmark {})
+// There's only one save, so every tab plays the same game.
+live saved = storage.slot("journey", Bookmark {}, on.outside_change: catch_up())
 
 pub var land_id = @saved.value.land
 pub var game = @saved.value.resume()
@@ -23,6 +23,14 @@ pub var remark: Text = wording.remark(@game)
 pub live journey = @game.journey
 pub live terrain = @journey.land.terrain
 pub live is_cut_off = @journey.way_on() is none
+
+// A tab that the browser has frozen doesn't hear of another's saves.
+task watch_for_waking {
+  loop {
+    await Window.wait_for(["visibilitychange", "pageshow"])
+    @saved.read_again()
+  }
+}
 
 pub fn choose(place: Int?) {
   if @journey.stage() != :walking { return }
@@ -59,10 +67,22 @@ pub fn set_out(id: LandId) {
   settle()
 }
 
+// If the save was erased or can't be read, this tab's game is the only copy, so it's kept.
+fn catch_up() {
+  bookmark = @saved.found else return
+  @land_id = bookmark.land
+  @game = bookmark.resume()
+  reset_panel()
+}
+
 fn settle() {
+  reset_panel()
+  save()
+}
+
+fn reset_panel() {
   @chosen = hinted_place(@game)
   @remark = wording.remark(@game)
-  save()
 }
 
 fn hinted_place(game: Game) -> Int? { game.hint?.next_crossing().to }
