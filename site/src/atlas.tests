@@ -1,5 +1,5 @@
 import test_tabs { css, open_tab }
-import ./player { luggage, text_of, walk, walk_quickest_route }
+import ./player { guess, luggage, ships, text_of, walk, walk_quickest_route }
 
 with test_tabs
 
@@ -14,6 +14,13 @@ test "another land starts afresh" {
   tab.click("Set out")
   expect text_of(tab, "#atlas") == "The great drought, land 500"
   expect tab.count(css(".pool:not(.river)")) == 15 and text_of(tab, "#day") == "Day 0"
+}
+
+test "a player who has only guessed so far is warned before leaving too" {
+  tab = open_tab("/")
+  guess(tab, ships, "ships")
+  tab.click(css("#atlas"))
+  expect text_of(tab, "dialog p") == "Going to another land gives up the journey that you’re on."
 }
 
 test "a bad number, Cancel and the same land all leave the journey alone" {
