@@ -25,7 +25,7 @@ been tried in Chromium.
 
 There are 533 words in 30 subjects, and 500 numbered lands in each of three seasons. The browser
 keeps your journey, and collects every word that you've crossed on under "Her memory". Every open tab
-shows the same journey.
+shows the same journey. Going to another land gives it up, along with the places that you've named.
 
 ## How a guess is judged
 

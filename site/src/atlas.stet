@@ -38,7 +38,7 @@ pub view Atlas(on.close) {
           "From 1 to {land_count}. A friend who picks the same season and number gets the same land."
         </small>
       </label>
-      if play.journey.day > 0 and play.journey.stage() == :walking {
+      if play.is_under_way {
         <p>"Going to another land gives up the journey that you’re on."</p>
       }
       <footer>

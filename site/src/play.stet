@@ -23,6 +23,7 @@ pub var remark: Text = wording.remark(@game)
 pub live journey = @game.journey
 pub live terrain = @journey.land.terrain
 pub live is_cut_off = @journey.way_on() is none
+pub live is_under_way = @game != Game(@journey.land) and @journey.stage() != :arrived
 
 // A tab that the browser has frozen doesn't hear of another's saves.
 task watch_for_waking {
