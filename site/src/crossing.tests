@@ -45,6 +45,15 @@ test "a wrong word is explained, and costs no time" {
   }
 }
 
+test "a plural gets a nudge however it's spelled, unless its word is spent" {
+  tab = open_tab("/")
+  walk(tab, luggage, "boxes")
+  expect text_of(tab, "#word-mistake") == "Nearly! Try it in the singular."
+  walk(tab, luggage, "trunk")
+  walk(tab, trees, "trunks")
+  expect text_of(tab, "#word-mistake") == "TRUNK is spent. Each word works once."
+}
+
 test "punctuation spoils a crossing's word, unlike a guess" {
   tab = open_tab("/")
   walk(tab, luggage, "trunk!")
