@@ -108,6 +108,7 @@ experimental model of a page.
 ## What's only tested
 
 - Reading the table and looking a word up, against every line of the file, and tidying what's typed.
+- The nudge for a plural, on every word in the table.
 - Judging a guess, on phrases drawn at random around known subjects, and the reply to a wrong one.
 - That making a land comes to an end. A test makes all 1,500, and walks each to the river.
 - That the lands stay the same. A digest pins the subjects, drying and trails of all 1,500.

@@ -56,3 +56,16 @@ pub fn senses(word: Str) -> List<Sense> {
 pub fn meaning(word: Str, subject: Subject) -> Text? {
   senses(word).first_where(sense => sense.subject == subject)?.meaning
 }
+
+// How a word ends, and how its plural may.
+const plural_endings: List<(Text, Text)> = [
+  ("", "s"), ("s", "ses"), ("x", "xes"), ("ch", "ches"), ("sh", "shes"), ("y", "ies"), ("f", "ves"),
+  ("a", "ae"), ("is", "es"), ("ix", "ices"), ("ex", "ices"),
+  ("foot", "feet"), ("tooth", "teeth"), ("mouse", "mice"),
+]
+
+// Returns the word in the table of which this is a plural.
+pub fn singular(plural: Str) -> Text? {
+  candidates = plural_endings.filter_map(((one, many)) => "{try plural.strip_suffix(many)}{one}")
+  candidates.first_where(word => not senses(word).is_empty())
+}

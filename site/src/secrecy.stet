@@ -50,7 +50,7 @@ pub proof fn refusals_keep_the_secret(a: Game, b: Game, to: Int, typed: Str, rea
   require look_alike(a, b) and a.journey.land.terrain.has_place(to)
 
   spec word = normalize(typed)
-  spec singular = word.strip_suffix("s") else word
+  spec singular = lexicon.singular(word) else word
   spec ours = a.journey.land.terrain.subject(to)
   spec theirs = b.journey.land.terrain.subject(to)
   claim if is_listed(word, ours) == is_listed(word, theirs)

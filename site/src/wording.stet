@@ -84,10 +84,12 @@ pub fn refusal(game: Game, to: Int, typed: Str, reason: Refusal) -> Text {
   match reason {
     :journey_over => "This journey is over."
     :no_trail => "No trail leads there from here."
-    :already_used => "{word.upper_ascii()} is spent. Each word works once."
+    :already_used => already_spent(word)
     :not_listed => why_not_listed(game, to, word)
   }
 }
+
+fn already_spent(word: Str) -> Text { "{word.upper_ascii()} is spent. Each word works once." }
 
 fn why_not_listed(game: Game, to: Int, word: Str) -> Text {
   terrain = game.journey.land.terrain
@@ -104,8 +106,9 @@ fn why_not_listed(game: Game, to: Int, word: Str) -> Text {
     return "She knows {shown} under {far}, but not under {near}."
   }
 
-  if word.strip_suffix("s") is some(singular) and shared_words(here, there).has(singular) {
-    return "Nearly! Try it without the S."
+  if lexicon.singular(word) is some(singular) and shared_words(here, there).has(singular) {
+    if game.journey.spent.has(singular) { return already_spent(singular) }
+    return "Nearly! Try it {if word == "{singular}s" { "without the S" } else { "in the singular" }}."
   }
 
   "{shown} isn’t one of her double meanings for either place."
