@@ -37,6 +37,7 @@ test "a wrong word is explained, and costs no time" {
     ("bark", "She knows BARK under trees, but not under luggage."),
     ("tag", "She knows TAG under luggage, but not under trees."),
     ("seal", "SEAL isn’t one of her double meanings for either place."),
+    ("CAFÉ", "CAFÉ isn’t one of her double meanings for either place."),
     ("trunks", "Nearly! Try it without the S."),
   ] {
     walk(tab, luggage, word)
