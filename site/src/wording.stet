@@ -1,4 +1,5 @@
 // The page's sentences about a game. None of them may give away a subject that's still hidden.
+import unicode
 import ./game { Game, Hint }
 import ./journey { Refusal }
 import ./lexicon { is_listed, normalize, shared_words }
@@ -96,7 +97,7 @@ fn why_not_listed(game: Game, to: Int, word: Str) -> Text {
   (here, there) = (terrain.subject(game.journey.at), terrain.subject(to))
   near = here.title.lower_ascii()
   far: Text = if game.named.has(to) { there.title.lower_ascii() } else { "the far waterhole" }
-  shown = word.upper_ascii()
+  shown = unicode.upper(word)
 
   if is_listed(word, here) {
     return "She knows {shown} under {near}, but not under {far}."
