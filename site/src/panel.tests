@@ -53,3 +53,12 @@ test "a riddle is still there after a right guess" {
   guess(tab, ships, "ships")
   expect text_of(tab, "#remark") == "Ships, of course! It all comes back to me. {riddle}"
 }
+
+test "reading a riddle back doesn't uncover the waterhole that it leads to" {
+  tab = open_tab("/")
+  tab.store(:local, "journey", `{"land":{"number":23},"crossings":[{"to":1,"word":"cell"}]}`)
+  tab.click("Hint: which way?")
+  tab.click("Hint: a riddle")
+  guess(tab, 3, text_of(tab, "#remark"))
+  expect text_of(tab, "#pool-3 .title") == "" and tab.count(css("#pool-3 .sample")) == 3
+}
