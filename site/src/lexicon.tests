@@ -61,6 +61,17 @@ test "no meaning has its subject's title in it, since a riddle may be about a hi
   }
 }
 
+// A riddle has two of a word's meanings, and either could name the waterhole that it leads to.
+test "no word in a meaning is a right guess for any subject in the same entry" {
+  giveaways = entries.filter(entry => {
+    meanings = entry.senses.map(sense => sense.meaning).join(" ")
+    words = unicode.split_where(meanings, c => not unicode.is_letter(c))
+    entry.senses.any(sense => words.any(word => sense.subject.is_called(word)))
+  })
+
+  expect giveaways.map(entry => entry.word).join(" ") == ""
+}
+
 test "no sample word is a double meaning" {
   for subject in Subject.all {
     for sample in subject.samples.words() { expect senses(sample) == [] }
