@@ -117,8 +117,7 @@ experimental model of a page.
 - All that the page draws and says, and the order of the three hints. Besides fixed journeys, 24
   drawn games in drawn lands are played on the page, with reloads. After each move, the map, the
   panel and the save have to match the game, and no hidden subject's title or picture may show.
-- That no meaning has its own subject's title in it. A riddle can still use another of the subject's
-  names, as in "a soldier's equipment", and a hint's word can be one, as SHIP is.
+- That no word in a riddle's meanings is a right guess for either end of its trail.
 
 Nothing checks that the table's meanings are good English.
 

@@ -12,7 +12,7 @@ test "the quickest route with no hint earns three stars" {
   expect tab.count(css(".earned")) == 3
   expect text_of(tab, ".journal h3") == "TRUNK | KIT | FIELD | FORK"
   expect tab.texts(css(".journal p"))[2..4]
-    == ["Luggage: a bag for shaving things", "The army: a soldier's equipment"]
+    == ["Luggage: a pouch for shaving things", "The army: a recruit's equipment"]
   pick(tab, farms)
   expect tab.count(css("#word")) == 0 and tab.count(css("#hint")) == 0
 }

@@ -22,5 +22,5 @@ test "words from two tabs are all kept, once each, with every meaning" {
   expect text_of(first, "#tally") == "You’ve found 2 of her 533 words."
   expect text_of(first, "dialog h3") == "BARK | TRUNK"
   expect text_of(first, "article:first-of-type p")
-    == "Trees: a rough outer coat | Dogs: a sharp, loud cry | Ships: a vessel with three masts"
+    == "Trees: a rough outer coat | Dogs: a sharp, loud cry | Ships: a craft with three masts"
 }

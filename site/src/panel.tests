@@ -10,7 +10,7 @@ test "hints give the way, then a riddle, then a word that works" {
   expect tab.attribute(css(".trail.hinted"), "aria-label") == "Trees to Luggage: 1 day"
   tab.click("Hint: a riddle")
   expect text_of(tab, "#remark")
-    == "Here: an evergreen for hedges There: what a hat travels in B _ _"
+    == "Here: an evergreen for hedges There: what a hat is carried in B _ _"
   tab.click("Hint: the word")
   expect text_of(tab, "#remark") == "Ah, I have it. The word is BOX."
 
