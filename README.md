@@ -76,6 +76,8 @@ guess that uses none of them, such as `where people live` for Houses, is still t
   journey can beat its land's best time, however it wanders.
 - A hint's route is open from where the herd is now, on this day, with the words that are left, and
   none is quicker. If any route is open, asking gives a hint. It takes no days.
+- The crossing that a hint names is on a listed, unspent word, finds water, and leaves a way to the
+  river by the day that was promised.
 - The first star is earned exactly at the river. The second also needs that no route from the start
   is quicker, and the third that no hint was given since the herd last set out.
 

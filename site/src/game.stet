@@ -172,6 +172,29 @@ pub fn Game.ask_for_hint(edit self) {
   @was_helped = true
 }
 
+// The crossing that a hint names can be made now, finds water, and leaves a way to the river by the
+// day that was promised.
+pub proof fn hint_leads_on(game: Game, hint: Hint) {
+  require identical(game.hint, some(hint))
+
+  spec journey = game.journey
+  spec terrain = journey.land.terrain
+  spec next = hint.next_crossing()
+  claim journey.stage() == :walking and journey.would_find_water(next.to)
+  claim is_listed(next.word, terrain.subject(journey.at))
+    and is_listed(next.word, terrain.subject(next.to))
+    and not journey.spent.has(next.word)
+  claim terrain.trail_days(journey.at, next.to) is some(days)
+    and is_open(
+      terrain,
+      next.to,
+      journey.day + days,
+      journey.spent + [next.word],
+      hint.plan.route[1..],
+      hint.plan.arrival,
+    )
+}
+
 // Goes back to day 0. An elephant never forgets, so the places that were named stay named.
 pub fn Game.restarted(self) -> Game {
   claim identical(result.journey, Journey(@journey.land)) and identical(result.named, @named)
