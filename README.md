@@ -91,11 +91,14 @@ guess that uses none of them, such as `where people live` for Houses, is still t
 
 **Hidden subjects** (secrecy.stet)
 
-- A place's name, its water, its outlook, the remark after a crossing, a hint's sentence and a
-  refusal all read the same whatever the hidden subjects are, apart from these clues: the samples,
-  whether there's still a way to the river, a hint's way, day and word, a riddle's meaning, and
-  whether a refused word or its singular is listed at the far waterhole. What the views draw around
-  those sentences is only tested.
+- A place's name, its water, its outlook, the remark after a crossing or a right guess, a hint's
+  sentence and a refusal all read the same whatever the hidden subjects are, apart from these clues:
+  the samples, whether there's still a way to the river, what a hint tells, and whether a refused
+  word or its singular is listed at the far waterhole. What the views draw around those sentences is
+  only tested.
+- The first hint tells no more than the next waterhole and the day of arrival. The riddle tells no
+  more than that waterhole and its word's two meanings, first letter and length. The last hint tells
+  no more than that waterhole and the word.
 
 **Saving** (bookmark.stet)
 

@@ -25,23 +25,39 @@ pub proof fn labels_keep_the_secret(a: Game, b: Game, place: Int) {
   claim outlook(a, place) == outlook(b, place)
 }
 
-// She does say whether there's still a way to the river.
-pub proof fn remarks_keep_the_secret(a: Game, b: Game) {
-  require look_alike(a, b)
-  claim if (a.journey.way_on() is none) == (b.journey.way_on() is none) {
-    situation(a) == situation(b)
+// With no hint, she does say whether there's still a way to the river.
+spec fn have_same_clue(a: Game, b: Game) -> Bool {
+  match (a.hint, b.hint) {
+    (none, none) => (a.journey.way_on() is none) == (b.journey.way_on() is none)
+    (some(ours), some(theirs)) => are_same_step(a, ours, b, theirs)
+    else => false
   }
 }
 
-// A riddle does give what its word means at the far waterhole.
-pub proof fn hints_keep_the_secret(a: Game, b: Game, hint: Hint) {
-  require look_alike(a, b) and identical(a.hint, some(hint))
+// Each hint tells only its own step, and nothing of the crossings that come later.
+spec fn are_same_step(a: Game, ours: Hint, b: Game, theirs: Hint) -> Bool {
+  (to, word, other) =
+    (ours.next_crossing().to, ours.next_crossing().word, theirs.next_crossing().word)
+  if ours.depth != theirs.depth or to != theirs.next_crossing().to { return false }
+  match ours.depth {
+    :direction => ours.plan.arrival == theirs.plan.arrival
+    :riddle => word.first_bytes(1) == other.first_bytes(1)
+      and word.size == other.size
+      and meaning_in(a, a.journey.at, word) == meaning_in(b, b.journey.at, other)
+      and meaning_in(a, to, word) == meaning_in(b, to, other)
+    :answer => word == other
+  }
+}
 
-  spec next = hint.next_crossing()
-  spec ours = lexicon.meaning(next.word, a.journey.land.terrain.subject(next.to))
-  spec theirs = lexicon.meaning(next.word, b.journey.land.terrain.subject(next.to))
-  claim if advice(a, hint) returns said and advice(b, hint) returns also_said {
-    if hint.depth != :riddle or ours == theirs { said == also_said }
+spec fn meaning_in(game: Game, place: Int, word: Str) -> Text? {
+  lexicon.meaning(word, game.journey.land.terrain.subject(place))
+}
+
+pub proof fn remarks_keep_the_secret(a: Game, b: Game, place: Int) {
+  require look_alike(a, b) and have_same_clue(a, b)
+  claim if remark(a) returns said and remark(b) returns also_said { said == also_said }
+  claim if right_guess(a, place) returns said and right_guess(b, place) returns also_said {
+    said == also_said
   }
 }
 
