@@ -12,6 +12,26 @@ been tried in Chromium.
     stet prove          # proves the claims
     stet release        # writes the site to site/dist
 
+## Open questions
+
+The brief doesn't settle these. Each says what the game does today, and what it could do instead.
+
+1. **May the last hint's word name a hidden subject?** It can, as in "The word is CARD" for Cards.
+   Following the hints meets that in 35 lands. Walking on the word names the place anyway, but the
+   search could put such words last.
+2. **May a refusal say that a word is listed at a hidden waterhole?** It does, so a player can probe
+   for the subject at no cost. It could speak only of the near end until the far one is named.
+3. **Should the first hint warn that the choice of word matters?** Its route needs the right words.
+   In "The dry months", land 329, following it on HEAD, RUN, WORM and FORK spends every word for the
+   last trail. No other land does this to a player who follows the hints from the start.
+4. **Should starting over forgive hints?** It does, so copying them earns all three stars. It isn't
+   offered on day 0, so a hint there is only forgiven after a walk.
+5. **Should a good word be refused at a dry pool, or accepted with no trail?** Neither is, as "How
+   the brief was read" explains.
+6. **Should more be saved?** Only the current land is, so its stars and named places go when you
+   leave it. A browser that's killed can lose its last minute of saves, and a change to the table
+   can restart a saved journey. Each would need a new form of save.
+
 ## How to play
 
 - **Pick a waterhole and type a word.** The number on a trail is how many days it takes. A pool with
@@ -19,13 +39,15 @@ been tried in Chromium.
   costs nothing.
 - **Guess a distant waterhole's subject** from its three sample words. When the herd is next to it,
   you'll then see the first letter and the length of each word that leads there.
-- **Ask for a hint** to get the way, then a riddle, and then the word. It stays until the herd walks.
+- **Ask for a hint** to get the way, then a riddle, and then the word. It stays until the herd
+  walks or starts over.
 - **Earn three stars:** for reaching the river, for the quickest route, and for needing no hint.
   Starting over gives back your words and forgives your hints, and named places stay named.
 
 There are 533 words in 30 subjects, and 500 numbered lands in each of three seasons. The browser
-keeps your journey, and collects every word that you've crossed on under "Her memory". Every open tab
-shows the same journey. Going to another land gives it up, along with the places that you've named.
+keeps your journey, and collects every word that you've crossed on under "Her memory". Every open
+tab shows the same journey. Going to another land gives it up, along with the places that you've
+named, and "Choose a land" warns of that.
 
 ## How a guess is judged
 
@@ -64,7 +86,8 @@ guess that uses none of them, such as `where people live` for Houses, is still t
   in the game, and no journey has the same word twice.
 - A crossing strands the herd exactly when the check behind the page's warning said that it would.
   That the page shows the warning is only tested.
-- The page only adds a word to her memory after a crossing on it has been accepted (app.stet).
+- The page only asks her to remember a word after a crossing on it has been accepted (app.stet).
+  That it always asks, and what's then stored, are only tested.
 
 **Routes, hints and stars** (routes.stet, land.stet, journey.stet, game.stet)
 
@@ -139,9 +162,10 @@ It's all in site/src.
 | The map | map, scenery, trails, pool, herd, emblems |
 | The rest of the page | app, panel, crossing, guessing, ending, journal, atlas, memory |
 
-To add a word, add a line to meanings.txt, in alphabetical order. Lands are made from the table, so
-that can change them. The digests in generator.tests then fail, and should only be replaced if that's
-meant, since a saved journey that no longer fits its land starts afresh.
+To add a word, add a line to meanings.txt, in alphabetical order. Its meanings mustn't use the word,
+or any name of its subjects. Lands are made from the table, so a new word can change them. The
+digests in generator.tests then fail, and should only be replaced if that's meant, since a saved
+journey that no longer fits its land starts afresh.
 
 The page uses Stet's look, icons, dialog and extra/zoomable. It leaves combobox, since suggestions
 would give the answers away, and toasts, since a reply should stay by its field while you think. It
