@@ -12,26 +12,6 @@ been tried in Chromium.
     stet prove          # proves the claims
     stet release        # writes the site to site/dist
 
-## Open questions
-
-The brief doesn't settle these. Each says what the game does today, and what it could do instead.
-
-1. **May the last hint's word name a hidden subject?** It can, as in "The word is CARD" for Cards.
-   Following the hints meets that in 35 lands. Walking on the word names the place anyway, but the
-   search could put such words last.
-2. **May a refusal say that a word is listed at a hidden waterhole?** It does, so a player can probe
-   for the subject at no cost. It could speak only of the near end until the far one is named.
-3. **Should the first hint warn that the choice of word matters?** Its route needs the right words.
-   In "The dry months", land 329, following it on HEAD, RUN, WORM and FORK spends every word for the
-   last trail. No other land does this to a player who follows the hints from the start.
-4. **Should starting over forgive hints?** It does, so copying them earns all three stars. It isn't
-   offered on day 0, so a hint there is only forgiven after a walk.
-5. **Should a good word be refused at a dry pool, or accepted with no trail?** Neither is, as "How
-   the brief was read" explains.
-6. **Should more be saved?** Only the current land is, so its stars and named places go when you
-   leave it. A browser that's killed can lose its last minute of saves, and a change to the table
-   can restart a saved journey. Each would need a new form of save.
-
 ## How to play
 
 - **Pick a waterhole and type a word.** The number on a trail is how many days it takes. A pool with
@@ -41,13 +21,43 @@ The brief doesn't settle these. Each says what the game does today, and what it 
   you'll then see the first letter and the length of each word that leads there.
 - **Ask for a hint** to get the way, then a riddle, and then the word. It stays until the herd
   walks or starts over.
-- **Earn three stars:** for reaching the river, for the quickest route, and for needing no hint.
-  Starting over gives back your words and forgives your hints, and named places stay named.
+- **Earn three stars:** for reaching the river, for the quickest route, and for needing no help.
+  The third needs no hint since the herd set out, and no crossing on a word that she gave you.
+  Starting over gives back your words, and named places stay named.
 
 There are 533 words in 30 subjects, and 500 numbered lands in each of three seasons. The browser
-keeps your journey, and collects every word that you've crossed on under "Her memory". Every open
-tab shows the same journey. Going to another land gives it up, along with the places that you've
-named, and "Choose a land" warns of that.
+collects every word that you've crossed on under "Her memory".
+
+## The record
+
+- **Each land keeps its journey.** However you leave, you come back to the same crossings, named
+  places, hint and help taken, even if the herd is stranded or at the river. Words are spent only in
+  their own land.
+- **Each land keeps a best:** the stars and days of one journey that reached the river. Another
+  replaces it with more stars, or as many in fewer days. "A new best!" is said as the herd arrives,
+  and not again after a reload or on a later visit.
+- **A word that she gives,** by a riddle or outright, stays given in that land for good. It's still
+  accepted, but earns no third star. A hint that only shows the way gives no word.
+- **"Choose a land"** has each season's total, and its lands as tiles, 20 at a time. A tile shows
+  its best's stars. It's "under way" if its journey hasn't reached the river, and has a crossing, a
+  hint or a place named beyond those that the land began with. Given words aren't part of a journey,
+  so they alone don't mark it.
+- **"Next land"** looks on through the season's other lands, going round from 500 to 1. It takes the
+  first with no best, or else the first with fewer than three stars, or else the next number.
+  "Harder" goes to the same number in the next season.
+- **Every open tab** follows one game, and shares the record.
+- **A journey that's damaged or no longer fits** restarts only its own land, whose best and given
+  words stay.
+- **A save from before there was a record** becomes its land's journey, and its best if it's at the
+  river. A word that its showing hint gives counts as given.
+
+These must always hold:
+
+- A land's best never gets worse, and is always what one journey to its river really earned.
+- Nothing that you do in one land changes another's journey, given words or best.
+- No journey that crosses on a word that she gave in that land earns the third star.
+
+One limit: a browser that's killed can lose its last minute of saves.
 
 ## How a guess is judged
 
@@ -68,8 +78,14 @@ guess that uses none of them, such as `where people live` for Houses, is still t
 
 ## How the brief was read
 
+The owner has settled the first four.
+
 - A crossing follows a trail on the map. Two waterholes with no trail can't be crossed between, even
   if their subjects share a word.
+- A hint or a refusal may be a clue to a hidden subject. The last hint's word can name one, as CARD
+  does for Cards, and a refusal says whether the word is listed at the far waterhole.
+- Choosing words is the player's job. The first hint doesn't warn that its route needs the right
+  ones.
 - The brief accepts a crossing *exactly* when its word is listed, so a good word to a dry pool is
   accepted too. The page warns first, and the herd is then stranded.
 - "Distant" means more than one trail from the start. The river is always named, and getting to a
