@@ -38,9 +38,6 @@ pub view Atlas(on.close) {
           "From 1 to {land_count}. A friend who picks the same season and number gets the same land."
         </small>
       </label>
-      if play.is_under_way {
-        <p>"Going to another land gives up the journey that you’re on."</p>
-      }
       <footer>
         <button type="button" class="ghost" on.click={on.close()}>"Cancel"</button>
         <button class="primary" disabled={@number is none}>"Set out"</button>

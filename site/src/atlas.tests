@@ -1,14 +1,14 @@
 import test_tabs { css, open_tab }
-import ./player { guess, luggage, ships, text_of, walk, walk_quickest_route }
+import ./player { go_to, guess, luggage, ships, text_of, walk, walk_quickest_route }
 
 with test_tabs
 
-test "another land starts afresh" {
+test "a new land starts afresh" {
   tab = open_tab("/")
   walk(tab, luggage, "trunk")
   tab.click(css("#atlas"))
   expect text_of(tab, ".seasons small") == "8 pools | 11 pools | 15 pools"
-  expect tab.is_visible("Going to another land gives up the journey that you’re on.")
+  expect not tab.has_text(css("dialog"), "gives up")
   tab.click(css("#season-drought"))
   tab.type(css("#land-number"), "500")
   tab.click("Set out")
@@ -16,11 +16,12 @@ test "another land starts afresh" {
   expect tab.count(css(".pool:not(.river)")) == 15 and text_of(tab, "#day") == "Day 0"
 }
 
-test "a player who has only guessed so far is warned before leaving too" {
+test "a player who has only guessed so far finds the place named on coming back" {
   tab = open_tab("/")
   guess(tab, ships, "ships")
-  tab.click(css("#atlas"))
-  expect text_of(tab, "dialog p") == "Going to another land gives up the journey that you’re on."
+  go_to(tab, 2)
+  go_to(tab, 1)
+  expect text_of(tab, "#pool-{ships} .title") == "Ships"
 }
 
 test "a bad number, Cancel and the same land all leave the journey alone" {

@@ -15,7 +15,7 @@ pub data Bookmark {
   hint: HintDepth? = none,
 }
 
-Bookmark is Json
+Bookmark is Json { is_saved = true }
 
 spec fn Bookmark.describes(self, game: Game) -> Bool {
   goes_on(Journey(game.journey.land), @crossings, game.journey)
@@ -45,7 +45,7 @@ pub fn Bookmark.new(land: LandId, game: Game) -> Bookmark {
 pub fn Bookmark.resume(self) -> Game { @resume_in(generate(@land)) }
 
 // If the rules refuse a saved crossing, the land starts afresh.
-fn Bookmark.resume_in(self, take land: Land) -> Game {
+pub fn Bookmark.resume_in(self, take land: Land) -> Game {
   claim identical(result.journey.land, land)
   claim every left: Game {
     if identical(left.journey.land, land) and @describes(left) { is_as_left(result, left) }

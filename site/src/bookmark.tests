@@ -51,7 +51,7 @@ test "two tabs play one journey, and a hint in either costs the star" with test_
 test "a journey goes on if its save is erased or damaged meanwhile" with test_tabs {
   tab = open_tab("/")
   walk(tab, luggage, "trunk")
-  tab.store(:local, "journey", each(none, some("nonsense")))
+  tab.store(:local, each("journey/early/1", "land", "journey"), each(none, some("nonsense")))
   walk(tab, army, "kit")
   tab.reload()
   expect text_of(tab, ".journal h3") == "TRUNK | KIT"
@@ -71,7 +71,8 @@ test "a tab that was left open doesn't wipe out the journey that went on in anot
 test "a tab that slept through another's moves catches up when it's shown" with test_tabs {
   tab = open_tab("/")
   tab.hide()
-  tab.store(:local, "journey", `{"crossings":[{"to":1,"word":"trunk"}]}`, is_heard: false)
+  key = each("journey/early/1", "journey")
+  tab.store(:local, key, `{"crossings":[{"to":1,"word":"trunk"}]}`, is_heard: false)
   tab.show()
   expect text_of(tab, ".journal h3") == "TRUNK"
 }
@@ -110,7 +111,7 @@ test "a save that's damaged or breaks the rules starts afresh" with test_tabs {
   tab = open_tab("/")
   tab.store(
     :local,
-    "journey",
+    each("journey/early/1", "journey"),
     each(
       "nonsense",
       `{"land":{"number":0}}`,

@@ -11,6 +11,9 @@ import ./wording { outlook, place_name }
 pub view Panel() {
   <aside tabindex="-1">
     <Matriarch/>
+    if play.has_failed_to_save {
+      <p class="alert danger" role="alert">"Your changes couldn’t be saved on this device."</p>
+    }
     if play.chosen is some(place) {
       <Destination key={place} place={place}/>
     } else if play.journey.stage() == :walking {

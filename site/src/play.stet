@@ -2,17 +2,22 @@
 import storage
 import ./bookmark { Bookmark }
 import ./game { Game }
-import ./generator { generate }
 import ./lexicon { normalize }
 import ./memory
+import ./saves { Saves, old_key }
 import ./seasons { LandId }
 import ./wording
 
-// There's only one save, so every tab plays the same game.
-live saved = storage.slot("journey", Bookmark {}, on.outside_change: catch_up())
+// A tab that still runs the old page may save here at any time.
+live old_save = storage.slot(old_key, Bookmark {}, on.outside_change: adopt_old_save())
 
-pub var land_id = @saved.value.land
-pub var game = @saved.value.resume()
+var saves = Saves.open(@old_save.found)
+
+// The saves say which land is being played, so every tab plays the same game.
+live other_tabs = storage.watch("", on.outside_change: catch_up())
+
+pub var land_id = @saves.current
+pub var game = @saves.record.resume(@land_id)
 
 // The waterhole that the player is looking at.
 pub var chosen: Int? = hinted_place(@game)
@@ -23,13 +28,14 @@ pub var remark: Text = wording.remark(@game)
 pub live journey = @game.journey
 pub live terrain = @journey.land.terrain
 pub live is_cut_off = @journey.way_on() is none
-pub live is_under_way = @game != Game(@journey.land) and @journey.stage() != :arrived
+pub live has_failed_to_save = @saves.has_failed
 
 // A tab that the browser has frozen doesn't hear of another's saves.
 task watch_for_waking {
   loop {
     await Window.wait_for(["visibilitychange", "pageshow"])
-    @saved.read_again()
+    catch_up()
+    @old_save.read_again()
   }
 }
 
@@ -63,16 +69,26 @@ pub fn start_over() {
 }
 
 pub fn set_out(id: LandId) {
+  _ = @saves.catch_up()
   @land_id = id
-  @game = Game(generate(id))
+  @game = @saves.record.resume(id)
   settle()
 }
 
-// If the save was erased or can't be read, this tab's game is the only copy, so it's kept.
 fn catch_up() {
-  bookmark = @saved.found else return
-  @land_id = bookmark.land
-  @game = bookmark.resume()
+  if @saves.catch_up() { follow_saves() }
+}
+
+fn adopt_old_save() {
+  bookmark = @old_save.found else return
+  _ = @saves.catch_up()
+  @saves.adopt(bookmark)
+  follow_saves()
+}
+
+fn follow_saves() {
+  @land_id = @saves.current
+  @game = @saves.record.resume(@land_id)
   reset_panel()
 }
 
@@ -88,4 +104,8 @@ fn reset_panel() {
 
 fn hinted_place(game: Game) -> Int? { game.hint?.next_crossing().to }
 
-fn save() { @saved.set(Bookmark(@land_id, @game)) }
+// This tab may have missed another's saves, which it mustn't write over unread.
+fn save() {
+  _ = @saves.catch_up()
+  @saves.keep(@land_id, @game)
+}

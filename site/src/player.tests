@@ -1,6 +1,7 @@
 // Steps for the page tests, which play the first land. Its quickest route takes 7 days, by luggage,
 // army and farms. Houses is a dead end, and money is dry before anyone can get there.
 import test_tabs { BrowserTab, css }
+import ./seasons { Season }
 
 pub const trees = 0
 pub const luggage = 1
@@ -32,6 +33,13 @@ pub fn guess(tab: BrowserTab, place: Int, subject: Str) {
   pick(tab, place)
   tab.type("What is this waterhole’s subject?", subject)
   tab.press("enter")
+}
+
+pub fn go_to(tab: BrowserTab, number: Int, season: Season = :early) {
+  tab.click(css("#atlas"))
+  tab.click(css("#season-{season.name}"))
+  tab.type(css("#land-number"), "{number}")
+  tab.click("Set out")
 }
 
 pub fn text_of(tab: BrowserTab, selector: Str) -> Text { tab.texts(css(selector)).join(" | ") }

@@ -10,6 +10,7 @@ import ./generator { generate }
 import ./lexicon { normalize, shared_words }
 import ./moves { Move, draw_land, draw_move, hidden_places, make_move }
 import ./player { text_of }
+import ./seasons { LandId }
 
 const question_mark = ".emblem path[d*='M9.09 9a3 3 0 0 1 5.83 1']"
 
@@ -41,7 +42,7 @@ test "the page shows a drawn game as it is, and no hidden subject, even after a 
     expect_trails(tab, game, chosen)
     expect_no_hidden_subject(tab, game, moves)
     if move is :ask { expect text_of(tab, "#remark") == hint_sentence(game) }
-    expect_saved(tab, game)
+    expect_saved(tab, id, game)
 
     if rng.chance(0.15) {
       tab.reload()
@@ -65,32 +66,11 @@ test "no move is lost, whichever tab it's made in" with test_tabs {
     move = draw_move(game, edit rng)
     make_move(edit game, move)
     make_move_on_page(tabs[rng.below(tabs.size)], move)
-    expect_saved(tabs[0], game)
+    expect_saved(tabs[0], id, game)
     for tab in tabs {
       expect_map(tab, game)
       expect_panel(tab, game)
     }
-  }
-}
-
-test "the atlas warns exactly when leaving would lose part of an unfinished game" with test_tabs {
-  set_time_limit(2m)
-  var rng = random.new(each(200..206))
-  id = draw_land(edit rng)
-  fresh = Game(generate(id))
-  var game = copy fresh
-  tab = open_tab("/")
-  tab.store(:local, "journey", json.encode(Bookmark { land: id }))
-
-  for _ in 0..14 {
-    tab.click(css("#atlas"))
-    has_more = game.journey.stops.size > 1 or game.named.size > fresh.named.size or game.was_helped
-    expect tab.has_text(css("dialog"), "gives up the journey")
-      == (has_more and game.journey.stage() != :arrived)
-    tab.click("Cancel")
-    move = draw_move(game, edit rng)
-    make_move(edit game, move)
-    make_move_on_page(tab, move)
   }
 }
 
@@ -186,8 +166,9 @@ fn expect_hint(tab: BrowserTab, game: Game, to: Int) {
   expect label.starts_with("{ends.map(place => shown_name(game, place)).join(" to ")}: ")
 }
 
-fn expect_saved(tab: BrowserTab, game: Game) {
-  expect json.decode<Bookmark>(tab.stored(:local, "journey") else "").resume() == game
+fn expect_saved(tab: BrowserTab, id: LandId, game: Game) {
+  text = tab.stored(:local, "journey/{id.season.name}/{id.number}") else ""
+  expect json.decode<Bookmark>(text).resume() == game
 }
 
 fn expect_no_hidden_subject(tab: BrowserTab, game: Game, moves: [Move]) {

@@ -26,7 +26,7 @@ pub type LandNumber = Int where 1 <= it <= land_count
 
 // The same id always gives the same land.
 pub data LandId { season: Season = :early, number: LandNumber = 1 }
-LandId is Json
+LandId is Json { is_saved = true }
 
 pub fn LandId.next(self) -> LandId { LandId { season: @season, number: @number % land_count + 1 } }
 

@@ -1,0 +1,117 @@
+import test_tabs { css, open_blank_tab, open_tab, role }
+import ./player {
+  army, dogs, farms, go_to, guess, houses, luggage, money, river, text_of, walk,
+  walk_quickest_route,
+}
+
+with test_tabs
+
+// In land 2, KIT leads from the start to here.
+const luggage_in_land_2 = 1
+
+test "a land that's put aside keeps its crossings, names, hint and help, and its words to itself" {
+  tab = open_tab("/")
+  walk(tab, luggage, "trunk")
+  guess(tab, houses, "house")
+  tab.click(css("#hint"))
+  go_to(tab, 2)
+  walk(tab, luggage_in_land_2, "kit")
+  tab.reload()
+  expect text_of(tab, "#atlas") == "After the rains, land 2" and text_of(tab, "#day") == "Day 1"
+
+  go_to(tab, 1)
+  expect text_of(tab, "#day") == "Day 1" and text_of(tab, "#pool-{houses} .title") == "Houses"
+  expect text_of(tab, "#remark").starts_with("Head for “platoon, sergeant, grenade”.")
+  for (place, word) in [(army, "kit"), (farms, "field"), (river, "fork")] { walk(tab, place, word) }
+  expect tab.is_visible("The river, in 7 days") and tab.count(css(".earned")) == 2
+}
+
+test "a herd is still stranded, or at the river, when you come back" {
+  tab = open_tab("/")
+  for (place, word) in [(dogs, "bark"), (houses, "shed"), (money, "pool")] {
+    walk(tab, place, word)
+  }
+
+  go_to(tab, 1, season: :dry)
+  go_to(tab, 1)
+  expect tab.is_visible("The herd is stranded") and text_of(tab, "#day") == "Day 4"
+
+  tab.click("Start over")
+  walk_quickest_route(tab)
+  tab.click(each("Next land", "Harder"))
+  go_to(tab, 1)
+  expect tab.is_visible("The river, in 7 days") and tab.count(css(".earned")) == 3
+}
+
+test "a damaged journey restarts only its own land" {
+  tab = open_tab("/")
+  walk_quickest_route(tab)
+  go_to(tab, 2)
+  walk(tab, luggage_in_land_2, "kit")
+  text = tab.stored(:local, "journey/early/1") else panic("not saved")
+  damaged = each(text.replace("trunk", "oak"), Text(text[..30]), text.replace(`"to":1`, `"to":"x"`))
+  tab.store(:local, "journey/early/1", damaged, is_heard: false)
+  tab.reload()
+  expect text_of(tab, "#atlas") == "After the rains, land 2"
+  expect text_of(tab, ".journal h3") == "KIT"
+  go_to(tab, 1)
+  expect text_of(tab, "#day") == "Day 0"
+}
+
+test "an old save becomes its land's journey, and doesn't come back to undo later moves" {
+  tab = open_blank_tab()
+  tab.store(:local, "journey", `{"crossings":[{"to":1,"word":"trunk"}]}`)
+  tab.store(:local, "memory", `{"words":["trunk"]}`)
+  tab.visit("/")
+  tab.reload()
+  walk(tab, army, "kit")
+  go_to(tab, 2)
+  tab.reload()
+  expect text_of(tab, "#atlas") == "After the rains, land 2"
+  go_to(tab, 1)
+  expect text_of(tab, ".journal h3") == "TRUNK | KIT"
+  tab.click("Her memory")
+  expect text_of(tab, "dialog h3") == "KIT | TRUNK"
+}
+
+test "an old save isn't erased while there's no room to move it" {
+  tab = open_blank_tab()
+  tab.store(:local, "journey", `{"crossings":[{"to":1,"word":"trunk"}]}`)
+  tab.set_storage_full(true)
+  tab.visit("/")
+  tab.reload()
+  expect text_of(tab, ".journal h3") == "TRUNK"
+}
+
+test "the page says when it can't save, and saves every land that's waiting once it can" {
+  warning = "Your changes couldn’t be saved on this device."
+  tab = open_tab("/")
+  tab.set_storage_full(true)
+  walk(tab, luggage, "trunk")
+  go_to(tab, 2)
+  expect tab.count(role(:alert), showing: warning) == 1
+
+  tab.set_storage_full(false)
+  walk(tab, luggage_in_land_2, "kit")
+  expect tab.count(role(:alert), showing: warning) == 0
+  tab.reload()
+  go_to(tab, 1)
+  expect text_of(tab, ".journal h3") == "TRUNK"
+}
+
+test "a tab that has missed a save still finds that land as it was left" {
+  tab = open_tab("/")
+  tab.store(:local, "journey/early/2", `{"crossings":[{"to":1,"word":"kit"}]}`, is_heard: false)
+  go_to(tab, 2)
+  expect text_of(tab, ".journal h3") == "KIT"
+}
+
+test "a look at another tab leaves a half-typed word alone" {
+  tab = open_tab("/")
+  walk(tab, luggage, "trunk")
+  player.pick(tab, army)
+  tab.type(css("#word"), "ki")
+  tab.hide()
+  tab.show()
+  expect tab.value(css("#word")) == "ki"
+}
