@@ -2,7 +2,7 @@
 import icons { Icon }
 import ./game { Star }
 import ./play
-import ./wording { days }
+import ./wording { days, stars }
 
 pub view Arrival() {
   live earned = play.game.stars()
@@ -20,6 +20,12 @@ pub view Arrival() {
     </ul>
     if not @earned.has(:quickest) {
       <p>"It can be done in {days(play.journey.land.best.arrival)}."</p>
+    }
+    if play.chapter.best is some(best) {
+      <div class="best">
+        if play.is_new_best { <strong id="new-best">"A new best!"</strong> }
+        <p id="best">"Your best here: {stars(best.stars)}, in {days(best.days)}."</p>
+      </div>
     }
   </section>
 }

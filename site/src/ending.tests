@@ -1,6 +1,7 @@
 import test_tabs { css, open_tab }
 import ./player {
-  army, dogs, farms, luggage, money, pick, river, ships, text_of, walk, walk_quickest_route,
+  dogs, farms, go_to, luggage, money, pick, river, ships, text_of, walk, walk_quickest_route,
+  walk_slow_route,
 }
 
 with test_tabs
@@ -52,4 +53,33 @@ test "a herd is warned of a dry pool, is stranded there, and starts over with wh
   expect text_of(tab, ".pool .title") == "Trees | Luggage | Dogs | Ships | Money | Rivers"
   walk(tab, luggage, "trunk")
   expect text_of(tab, "#day") == "Day 1"
+}
+
+test "a best is replaced by more stars or fewer days, and stars never add up" {
+  tab = open_tab("/")
+  walk_slow_route(tab)
+  expect text_of(tab, ".best > *") == "A new best! | Your best here: 2 stars, in 8 days."
+  tab.click("Start over")
+  tab.click(css("#hint"))
+  walk_quickest_route(tab)
+  expect text_of(tab, ".best > *") == "A new best! | Your best here: 2 stars, in 7 days."
+  tab.click("Start over")
+  walk_slow_route(tab)
+  expect text_of(tab, ".best > *") == "Your best here: 2 stars, in 7 days."
+  tab.click("Start over")
+  walk_quickest_route(tab)
+  expect text_of(tab, ".best > *") == "A new best! | Your best here: 3 stars, in 7 days."
+}
+
+test "neither a tie nor a later visit is a new best" {
+  tab = open_tab("/")
+  for expected in ["A new best! | ", ""] {
+    tab.click(css("#hint"))
+    walk_slow_route(tab)
+    expect text_of(tab, ".best > *") == "{expected}Your best here: 1 star, in 8 days."
+    go_to(tab, 2)
+    go_to(tab, 1)
+    expect text_of(tab, ".best > *") == "Your best here: 1 star, in 8 days."
+    tab.click("Start over")
+  }
 }

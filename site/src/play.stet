@@ -25,6 +25,10 @@ pub var chosen: Int? = hinted_place(@game)
 // What the Matriarch said last.
 pub var remark: Text = wording.remark(@game)
 
+// Whether the move that was just made in this tab set the land's best.
+pub var is_new_best = false
+
+pub live chapter = @saves.record.chapter(@land_id)
 pub live journey = @game.journey
 pub live terrain = @journey.land.terrain
 pub live is_cut_off = @journey.way_on() is none
@@ -98,6 +102,7 @@ fn settle() {
 }
 
 fn reset_panel() {
+  @is_new_best = false
   @chosen = hinted_place(@game)
   @remark = wording.remark(@game)
 }
@@ -107,5 +112,5 @@ fn hinted_place(game: Game) -> Int? { game.hint?.next_crossing().to }
 // This tab may have missed another's saves, which it mustn't write over unread.
 fn save() {
   _ = @saves.catch_up()
-  @saves.keep(@land_id, @game)
+  @is_new_best = @saves.keep(@land_id, @game)
 }

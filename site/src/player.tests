@@ -29,6 +29,14 @@ pub fn walk_quickest_route(tab: BrowserTab) {
   walk(tab, river, "fork")
 }
 
+// This takes 8 days.
+pub fn walk_slow_route(tab: BrowserTab) {
+  walk(tab, dogs, "bark")
+  walk(tab, ships, "dock")
+  walk(tab, farms, "yard")
+  walk(tab, river, "fork")
+}
+
 pub fn guess(tab: BrowserTab, place: Int, subject: Str) {
   pick(tab, place)
   tab.type("What is this waterhole’s subject?", subject)

@@ -1,13 +1,35 @@
 // What the player has done in every land.
+import json { Json }
 import ./bookmark { Bookmark }
 import ./game { Game }
 import ./generator { generate }
 import ./seasons { LandId }
 
+pub const most_stars = 3
+
+// What one journey to the river earned.
+pub data Score { stars: Int, days: Int } where 1 <= stars <= most_stars and days >= 0
+Score is Json { is_saved = true }
+
+fn Score.beats(self, best: Score?) -> Bool {
+  other = best else return true
+  @stars > other.stars or (@stars == other.stars and @days < other.days)
+}
+
 // What one land keeps.
-pub data Chapter { bookmark: Bookmark? = none }
+pub data Chapter { bookmark: Bookmark? = none, best: Score? = none }
 
 pub type Record { chapters: Map<LandId, Chapter> = Map() }
+  // A land's best never gets worse.
+  claim every method {
+    every id: LandId { is_no_worse(old @chapter(id).best, @chapter(id).best) }
+  }
+
+spec fn is_no_worse(before: Score?, after: Score?) -> Bool {
+  was = before else return true
+  now = after else return false
+  now.stars >= was.stars and (now.stars > was.stars or now.days <= was.days)
+}
 
 pub fn Record.new() -> Record { Record {} }
 
@@ -17,20 +39,45 @@ spec fn differ_only_in(a: Record, b: Record, id: LandId) -> Bool {
   every other: LandId { other == id or identical(a.chapter(other), b.chapter(other)) }
 }
 
-// Notes where a game in this land has got to.
-pub fn Record.keep(edit self, id: LandId, game: Game) {
+// Notes where a game in this land has got to, and returns whether that's a new best.
+pub fn Record.keep(edit self, id: LandId, game: Game) -> Bool {
+  spec was = old @chapter(id).best
+  spec stars = game.stars().size
+  spec days = game.journey.day
   claim differ_only_in(old self, self, id)
   claim @chapter(id).bookmark == Bookmark(id, game)
 
-  @merge(id, Chapter { bookmark: Bookmark(id, game) })
+  // Only a journey that reached the river sets a best, and then both its stars and its days.
+  claim result
+    == (game.journey.stage() == :arrived
+      and (if was is some(best) { stars > best.stars or (stars == best.stars and days < best.days) }))
+  claim if result {
+    @chapter(id).best is some(best) and best.stars == stars and best.days == days
+  } else {
+    @chapter(id).best == was
+  }
+
+  earned = game.stars()
+  score: Score? =
+    if earned.is_empty() { none } else { Score { stars: earned.size, days: game.journey.day } }
+  best_before = @chapter(id).best
+  @merge(id, Chapter { bookmark: Bookmark(id, game), best: score })
+  @chapter(id).best != best_before
 }
 
 // Takes in news of a land. What the news leaves out stays as it was.
 pub fn Record.merge(edit self, id: LandId, news: Chapter) {
   claim differ_only_in(old self, self, id)
 
+  // Two scores never add up to a third.
+  claim @chapter(id).best == old @chapter(id).best or @chapter(id).best == news.best
+  claim is_no_worse(news.best, @chapter(id).best)
+
   known = @chapter(id)
-  @chapters[id] = Chapter { bookmark: news.bookmark else known.bookmark }
+  @chapters[id] = Chapter {
+    bookmark: news.bookmark else known.bookmark,
+    best: if news.best is some(score) and score.beats(known.best) { score } else { known.best },
+  }
 }
 
 pub fn Record.resume(self, id: LandId) -> Game {

@@ -3,7 +3,7 @@
 import json
 import ./bookmark { Bookmark }
 import ./game { Game }
-import ./record { Chapter, Record }
+import ./record { Chapter, Record, Score }
 import ./seasons { LandId, LandNumber, Season }
 
 const current_key = "land"
@@ -11,7 +11,7 @@ const current_key = "land"
 // The page once saved a single journey, under this key.
 pub const old_key = "journey"
 
-type Part = journey
+type Part = best | journey
 
 // `seen` has the text that this tab last read or wrote under each key, and `unsaved` has the lands
 // that the browser wouldn't store.
@@ -34,7 +34,7 @@ pub fn Saves.open(old_save: Bookmark?) -> Saves {
 // Moves an old save into the record.
 pub fn Saves.adopt(edit self, old_save: Bookmark) {
   @has_old_save = true
-  @keep(old_save.land, old_save.resume())
+  _ = @keep(old_save.land, old_save.resume())
 }
 
 // Takes in what's been stored elsewhere, and returns whether there was any. If something was erased
@@ -56,12 +56,13 @@ pub fn Saves.catch_up(edit self) -> Bool {
   has_news
 }
 
-// Makes this the game that every tab is playing.
-pub fn Saves.keep(edit self, id: LandId, game: Game) {
-  @record.keep(id, game)
+// Makes this the game that every tab is playing, and returns whether it's a new best.
+pub fn Saves.keep(edit self, id: LandId, game: Game) -> Bool {
+  is_new_best = @record.keep(id, game)
   @current = id
   @unsaved.add(id)
   @has_failed = not @write_unsaved()
+  is_new_best
 }
 
 // Returns false as soon as the browser refuses something.
@@ -109,12 +110,14 @@ fn parse_key(key: Str) -> (Part, LandId)? {
 
 fn encode(part: Part, chapter: Chapter) -> Text? {
   match part {
+    :best => json.encode(try chapter.best)
     :journey => json.encode(try chapter.bookmark)
   }
 }
 
 fn decode(part: Part, text: Str) -> Chapter? {
   match part {
+    :best => Chapter { best: try json.try_decode<Score>(text) }
     :journey => Chapter { bookmark: try json.try_decode<Bookmark>(text) }
   }
 }

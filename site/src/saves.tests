@@ -1,7 +1,7 @@
 import test_tabs { css, open_blank_tab, open_tab, role }
 import ./player {
   army, dogs, farms, go_to, guess, houses, luggage, money, river, text_of, walk,
-  walk_quickest_route,
+  walk_quickest_route, walk_slow_route,
 }
 
 with test_tabs
@@ -43,7 +43,7 @@ test "a herd is still stranded, or at the river, when you come back" {
   expect tab.is_visible("The river, in 7 days") and tab.count(css(".earned")) == 3
 }
 
-test "a damaged journey restarts only its own land" {
+test "a damaged journey restarts only its own land, whose best stays" {
   tab = open_tab("/")
   walk_quickest_route(tab)
   go_to(tab, 2)
@@ -56,6 +56,8 @@ test "a damaged journey restarts only its own land" {
   expect text_of(tab, ".journal h3") == "KIT"
   go_to(tab, 1)
   expect text_of(tab, "#day") == "Day 0"
+  walk_slow_route(tab)
+  expect text_of(tab, "#best") == "Your best here: 3 stars, in 7 days."
 }
 
 test "an old save becomes its land's journey, and doesn't come back to undo later moves" {
@@ -72,6 +74,39 @@ test "an old save becomes its land's journey, and doesn't come back to undo late
   expect text_of(tab, ".journal h3") == "TRUNK | KIT"
   tab.click("Her memory")
   expect text_of(tab, "dialog h3") == "KIT | TRUNK"
+}
+
+test "an old save at the river is its land's best" {
+  tab = open_blank_tab()
+  tab.store(
+    :local,
+    "journey",
+    `{"land":{"season":"early","number":1},"crossings":[{"to":1,"word":"trunk"},{"to":3,"word":"kit"},{"to":6,"word":"field"},{"to":8,"word":"fork"}],"named":[1,2,8,0,3,6],"was_helped":false}`,
+  )
+  tab.visit("/")
+  expect tab.is_visible("The river, in 7 days")
+  expect text_of(tab, ".best > *") == "Your best here: 3 stars, in 7 days."
+  tab.click("Start over")
+  tab.reload()
+  walk_slow_route(tab)
+  expect text_of(tab, "#best") == "Your best here: 3 stars, in 7 days."
+}
+
+test "a tab that has missed a best doesn't save a worse one over it" {
+  tab = open_tab("/")
+  tab.store(:local, "best/early/1", `{"stars":3,"days":7}`, is_heard: false)
+  walk_slow_route(tab)
+  expect text_of(tab, ".best > *") == "Your best here: 3 stars, in 7 days."
+  tab.reload()
+  expect text_of(tab, "#best") == "Your best here: 3 stars, in 7 days."
+}
+
+test "a best that can't be read doesn't stand in the way of a real one" {
+  tab = open_blank_tab()
+  tab.store(:local, "best/early/1", each("nonsense", `{"stars":4,"days":7}`, `{"stars":3}`))
+  tab.visit("/")
+  walk_slow_route(tab)
+  expect text_of(tab, ".best > *") == "A new best! | Your best here: 2 stars, in 8 days."
 }
 
 test "an old save isn't erased while there's no room to move it" {

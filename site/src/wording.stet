@@ -9,6 +9,8 @@ part secrecy
 
 pub fn days(count: Int) -> Text { count.with_noun("day", "days") }
 
+pub fn stars(count: Int) -> Text { count.with_noun("star", "stars") }
+
 // A hidden place goes by its sample words.
 pub fn place_name(game: Game, place: Int) -> Text {
   hole = game.journey.land.terrain.waterholes[place]
