@@ -5,7 +5,8 @@ import ./play
 import ./wording { days, stars }
 
 pub view Arrival() {
-  live earned = play.game.stars()
+  live earned = play.game.stars(play.chapter.given)
+  live her_words = play.game.spent_among(play.chapter.given)
 
   <section class="stack">
     <h2 tabindex="-1" autofocus>"The river, in {days(play.journey.day)}"</h2>
@@ -20,6 +21,9 @@ pub view Arrival() {
     </ul>
     if not @earned.has(:quickest) {
       <p>"It can be done in {days(play.journey.land.best.arrival)}."</p>
+    }
+    if not @her_words.is_empty() {
+      <p id="given">"She gave you {@her_words.join(", ").upper_ascii()}."</p>
     }
     if play.chapter.best is some(best) {
       <div class="best">

@@ -1,6 +1,6 @@
 import test_tabs { css, open_tab }
 import ./player {
-  dogs, farms, go_to, luggage, money, pick, river, ships, text_of, walk, walk_quickest_route,
+  army, dogs, farms, go_to, luggage, money, pick, river, ships, text_of, walk, walk_quickest_route,
   walk_slow_route,
 }
 
@@ -82,4 +82,53 @@ test "neither a tie nor a later visit is a new best" {
     expect text_of(tab, ".best > *") == "Your best here: 1 star, in 8 days."
     tab.click("Start over")
   }
+}
+
+test "a word from a riddle or given outright earns no third star, even after starting over" {
+  tab = open_tab("/")
+  for _ in 0..each(2, 3) { tab.click(css("#hint")) }
+  walk(tab, dogs, "bark")
+  tab.click("Start over")
+  go_to(tab, 2)
+  tab.reload()
+  go_to(tab, 1)
+  walk_quickest_route(tab, first_word: "box")
+  expect text_of(tab, ".earned") == "Reached the river | By the quickest route"
+  expect text_of(tab, "#given") == "She gave you BOX."
+  expect text_of(tab, "#best") == "Your best here: 2 stars, in 7 days."
+
+  tab.click("Start over")
+  walk_quickest_route(tab)
+  expect tab.count(css(".earned")) == 3 and tab.count(css("#given")) == 0
+}
+
+test "a hint that only shows the way gives no word" {
+  tab = open_tab("/")
+  tab.click(css("#hint"))
+  walk(tab, dogs, "bark")
+  tab.click("Start over")
+  walk_quickest_route(tab, first_word: "box")
+  expect tab.count(css(".earned")) == 3 and tab.count(css("#given")) == 0
+}
+
+test "her words are listed in the order walked, and not the order given" {
+  tab = open_tab("/")
+  walk(tab, luggage, "trunk")
+  for _ in 0..3 { tab.click(css("#hint")) }
+  expect text_of(tab, "#remark") == "Ah, I have it. The word is CARRIER."
+  tab.click("Start over")
+  for _ in 0..2 { tab.click(css("#hint")) }
+  for (place, word) in [(luggage, "box"), (army, "carrier"), (farms, "field"), (river, "fork")] {
+    walk(tab, place, word)
+  }
+
+  expect text_of(tab, "#given") == "She gave you BOX, CARRIER."
+}
+
+test "a word that she gave in another land costs nothing here" {
+  tab = open_tab("/")
+  tab.store(:local, "given/early/2", `["kit"]`)
+  tab.store(:local, "given/dry/1", `["trunk"]`)
+  walk_quickest_route(tab)
+  expect tab.count(css(".earned")) == 3
 }

@@ -14,6 +14,13 @@ pub data Hint { plan: Plan, depth: HintDepth }
 
 pub fn Hint.next_crossing(self) -> Crossing { @plan.route[0] }
 
+// A hint that only shows the way gives no word.
+pub fn Hint.word_given(self) -> Text? {
+  claim if @depth == :direction { result is none } else { result == @plan.route[0].word }
+
+  if @depth == :direction { none } else { @next_crossing().word }
+}
+
 // Returns none if the herd has arrived, or has no way on.
 fn hint_for(journey: Journey, depth: HintDepth) -> Hint? {
   plan = try journey.way_on()
@@ -209,18 +216,28 @@ pub table Star | title: Str {
   unaided      | "Without a hint"
 }
 
-pub fn Game.stars(self) -> List<Star> {
+// Returns the words among `given` that the herd has crossed on, in the order walked.
+pub fn Game.spent_among(self, given: [Text]) -> List<Text> {
+  @journey.spent.filter(word => given.has(word))
+}
+
+// `given` has every word that she has ever given in this land.
+pub fn Game.stars(self, given: [Text]) -> List<Star> {
   spec has_arrived = @journey.at == @journey.land.terrain.river()
   claim result.has(:arrived) == has_arrived
-  claim result.has(:unaided) == (has_arrived and not @was_helped)
+  claim result.has(:unaided)
+    == (has_arrived and not @was_helped and every word in @journey.spent { not given.has(word) })
 
   // The second star goes to a herd that no route from the start could have beaten.
   claim result.has(:quickest)
     == (has_arrived and none_is_sooner(@journey.land.terrain, start, 0, [], @journey.day))
 
+  // No star is counted twice.
+  claim result.size == Star.all.count(star => result.has(star))
+
   if @journey.stage() != :arrived { return [] }
   var earned: List<Star> = [:arrived]
   if @journey.day == @journey.land.best.arrival { earned.push(:quickest) }
-  if not @was_helped { earned.push(:unaided) }
+  if not @was_helped and @spent_among(given).is_empty() { earned.push(:unaided) }
   earned
 }

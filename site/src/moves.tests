@@ -57,3 +57,9 @@ pub fn make_move(edit game: Game, move: Move) {
     :start_over => game = game.restarted()
   }
 }
+
+pub fn note_given(edit given: List<Text>, game: Game) {
+  if game.hint is some(hint) and hint.depth is :riddle | :answer {
+    given.push(hint.next_crossing().word)
+  }
+}

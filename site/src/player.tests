@@ -22,8 +22,8 @@ pub fn walk(tab: BrowserTab, place: Int, word: Str) {
   tab.press("enter")
 }
 
-pub fn walk_quickest_route(tab: BrowserTab) {
-  walk(tab, luggage, "trunk")
+pub fn walk_quickest_route(tab: BrowserTab, first_word: Str = "trunk") {
+  walk(tab, luggage, first_word)
   walk(tab, army, "kit")
   walk(tab, farms, "field")
   walk(tab, river, "fork")

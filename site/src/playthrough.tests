@@ -8,7 +8,7 @@ import ./bookmark { Bookmark }
 import ./game { Game }
 import ./generator { generate }
 import ./lexicon { normalize, shared_words }
-import ./moves { Move, draw_land, draw_move, hidden_places, make_move }
+import ./moves { Move, draw_land, draw_move, hidden_places, make_move, note_given }
 import ./player { text_of }
 import ./seasons { LandId }
 
@@ -20,7 +20,7 @@ test "the page shows a drawn game as it is, and no hidden subject, even after a 
   set_time_limit(2m)
   var rng = random.new(each(0..24))
   id = draw_land(edit rng)
-  var game = Game(generate(id)), moves = List<Move>()
+  var game = Game(generate(id)), moves = List<Move>(), given = List<Text>()
   tab = open_tab("/")
   tab.store(:local, "journey", json.encode(Bookmark { land: id }))
   tab.reload()
@@ -30,6 +30,7 @@ test "the page shows a drawn game as it is, and no hidden subject, even after a 
     moves.push(move)
     day_before = game.journey.day
     make_move(edit game, move)
+    note_given(edit given, game)
     chosen = match move {
       :cross(place, _) | :guess(place, _) if game.journey.day == day_before => some(place)
       :ask => game.hint?.next_crossing().to
@@ -38,7 +39,7 @@ test "the page shows a drawn game as it is, and no hidden subject, even after a 
 
     make_move_on_page(tab, move)
     expect_map(tab, game)
-    expect_panel(tab, game)
+    expect_panel(tab, game, given)
     expect_trails(tab, game, chosen)
     expect_no_hidden_subject(tab, game, moves)
     if move is :ask { expect text_of(tab, "#remark") == hint_sentence(game) }
@@ -48,7 +49,7 @@ test "the page shows a drawn game as it is, and no hidden subject, even after a 
       tab.reload()
       expect text_of(tab, "#atlas") == "{id.season.title}, land {id.number}"
       expect_map(tab, game)
-      expect_panel(tab, game)
+      expect_panel(tab, game, given)
     }
   }
 }
@@ -57,7 +58,7 @@ test "no move is lost, whichever tab it's made in" with test_tabs {
   set_time_limit(2m)
   var rng = random.new(each(100..104))
   id = draw_land(edit rng)
-  var game = Game(generate(id))
+  var game = Game(generate(id)), given = List<Text>()
   tabs = [open_tab("/"), open_tab("/")]
   tabs[0].store(:local, "journey", json.encode(Bookmark { land: id }))
   for tab in tabs { tab.reload() }
@@ -65,11 +66,12 @@ test "no move is lost, whichever tab it's made in" with test_tabs {
   for _ in 0..14 {
     move = draw_move(game, edit rng)
     make_move(edit game, move)
+    note_given(edit given, game)
     make_move_on_page(tabs[rng.below(tabs.size)], move)
     expect_saved(tabs[0], id, game)
     for tab in tabs {
       expect_map(tab, game)
-      expect_panel(tab, game)
+      expect_panel(tab, game, given)
     }
   }
 }
@@ -110,11 +112,11 @@ fn expect_map(tab: BrowserTab, game: Game) {
   expect text_of(tab, ".trail .days") == terrain.trails.map(trail => "{trail.days}").join(" | ")
 }
 
-fn expect_panel(tab: BrowserTab, game: Game) {
+fn expect_panel(tab: BrowserTab, game: Game, given: [Text]) {
   journey = game.journey
   expect text_of(tab, "#day") == "Day {journey.day}"
   expect text_of(tab, ".journal h3") == journey.spent.join(" | ").upper_ascii()
-  expect text_of(tab, ".earned") == game.stars().map(star => star.title).join(" | ")
+  expect text_of(tab, ".earned") == game.stars(given).map(star => star.title).join(" | ")
   expect (tab.count(css("#hint")) == 1)
     == (journey.stage() == :walking and journey.way_on() is not none)
   expect tab.count(css(".trail.hinted")) == if game.hint is none { 0 } else { 1 }

@@ -16,13 +16,19 @@ fn Score.beats(self, best: Score?) -> Bool {
   @stars > other.stars or (@stars == other.stars and @days < other.days)
 }
 
-// What one land keeps.
-pub data Chapter { bookmark: Bookmark? = none, best: Score? = none }
+// What one land keeps. `given` has the words that she has given there, by a riddle or outright.
+pub data Chapter { bookmark: Bookmark? = none, best: Score? = none, given: List<Text> = [] }
 
 pub type Record { chapters: Map<LandId, Chapter> = Map() }
   // A land's best never gets worse.
   claim every method {
     every id: LandId { is_no_worse(old @chapter(id).best, @chapter(id).best) }
+  }
+  // A word stays given for good.
+  claim every method {
+    every id: LandId {
+      every word in old @chapter(id).given { @chapter(id).given.has(word) }
+    }
   }
 
 spec fn is_no_worse(before: Score?, after: Score?) -> Bool {
@@ -42,7 +48,7 @@ spec fn differ_only_in(a: Record, b: Record, id: LandId) -> Bool {
 // Notes where a game in this land has got to, and returns whether that's a new best.
 pub fn Record.keep(edit self, id: LandId, game: Game) -> Bool {
   spec was = old @chapter(id).best
-  spec stars = game.stars().size
+  spec stars = game.stars(old @chapter(id).given).size
   spec days = game.journey.day
   claim differ_only_in(old self, self, id)
   claim @chapter(id).bookmark == Bookmark(id, game)
@@ -57,12 +63,24 @@ pub fn Record.keep(edit self, id: LandId, game: Game) -> Bool {
     @chapter(id).best == was
   }
 
-  earned = game.stars()
-  score: Score? =
-    if earned.is_empty() { none } else { Score { stars: earned.size, days: game.journey.day } }
-  best_before = @chapter(id).best
-  @merge(id, Chapter { bookmark: Bookmark(id, game), best: score })
-  @chapter(id).best != best_before
+  // The word that a hint is showing becomes given, and no other does.
+  claim every word: Text {
+    @chapter(id).given.has(word)
+      == (old @chapter(id).given.has(word) or game.hint?.word_given() == word)
+  }
+
+  // However a journey on one of her words went, it's never put down as three stars.
+  claim if result and any word in game.journey.spent { @chapter(id).given.has(word) } {
+    @chapter(id).best is some(best) and best.stars < 3
+  }
+
+  known = @chapter(id)
+  earned = game.stars(known.given)
+  var news = Chapter { bookmark: Bookmark(id, game) }
+  if not earned.is_empty() { news.best = Score { stars: earned.size, days: game.journey.day } }
+  if game.hint?.word_given() is some(word) { news.given.push(word) }
+  @merge(id, news)
+  @chapter(id).best != known.best
 }
 
 // Takes in news of a land. What the news leaves out stays as it was.
@@ -72,11 +90,15 @@ pub fn Record.merge(edit self, id: LandId, news: Chapter) {
   // Two scores never add up to a third.
   claim @chapter(id).best == old @chapter(id).best or @chapter(id).best == news.best
   claim is_no_worse(news.best, @chapter(id).best)
+  claim every word: Text {
+    @chapter(id).given.has(word) == (old @chapter(id).given.has(word) or news.given.has(word))
+  }
 
   known = @chapter(id)
   @chapters[id] = Chapter {
     bookmark: news.bookmark else known.bookmark,
     best: if news.best is some(score) and score.beats(known.best) { score } else { known.best },
+    given: known.given + news.given.filter(word => not known.given.has(word)),
   }
 }
 

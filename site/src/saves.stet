@@ -11,7 +11,8 @@ const current_key = "land"
 // The page once saved a single journey, under this key.
 pub const old_key = "journey"
 
-type Part = best | journey
+// They're written in this order, so a journey is never stored ahead of the words that were given.
+type Part = given | best | journey
 
 // `seen` has the text that this tab last read or wrote under each key, and `unsaved` has the lands
 // that the browser wouldn't store.
@@ -53,6 +54,8 @@ pub fn Saves.catch_up(edit self) -> Bool {
     has_news = true
   }
 
+  // A hint is worked out afresh, so after a change to the table it may give a new word.
+  if has_news { _ = @record.keep(@current, @record.resume(@current)) }
   has_news
 }
 
@@ -110,6 +113,7 @@ fn parse_key(key: Str) -> (Part, LandId)? {
 
 fn encode(part: Part, chapter: Chapter) -> Text? {
   match part {
+    :given => if chapter.given.is_empty() { none } else { json.encode(chapter.given) }
     :best => json.encode(try chapter.best)
     :journey => json.encode(try chapter.bookmark)
   }
@@ -117,6 +121,7 @@ fn encode(part: Part, chapter: Chapter) -> Text? {
 
 fn decode(part: Part, text: Str) -> Chapter? {
   match part {
+    :given => Chapter { given: try json.try_decode<List<Text>>(text) }
     :best => Chapter { best: try json.try_decode<Score>(text) }
     :journey => Chapter { bookmark: try json.try_decode<Bookmark>(text) }
   }

@@ -92,6 +92,40 @@ test "an old save at the river is its land's best" {
   expect text_of(tab, "#best") == "Your best here: 3 stars, in 7 days."
 }
 
+test "the word of a saved hint counts as given, in an old save too" {
+  tab = open_blank_tab()
+  tab.store(
+    :local,
+    each("journey", "journey/early/1"),
+    `{"land":{"season":"early","number":1},"crossings":[],"named":[1,2,8,0],"was_helped":true,"hint":"riddle"}`,
+  )
+  tab.visit("/")
+  walk(tab, dogs, "bark")
+  tab.click("Start over")
+  tab.reload()
+  walk_quickest_route(tab, first_word: "box")
+  expect tab.count(css(".earned")) == 2 and text_of(tab, "#given") == "She gave you BOX."
+}
+
+test "a word stays given when the journey or the best beside it is damaged" {
+  tab = open_tab("/")
+  for _ in 0..2 { tab.click(css("#hint")) }
+  walk(tab, dogs, "bark")
+  tab.click("Start over")
+  tab.store(:local, each("journey/early/1", "best/early/1"), "nonsense", is_heard: false)
+  tab.reload()
+  walk_quickest_route(tab, first_word: "box")
+  expect tab.count(css(".earned")) == 2
+}
+
+test "a word that was given in another tab costs the star, even if this tab missed it" {
+  tab = open_tab("/")
+  tab.store(:local, "given/early/1", `["box"]`, is_heard: false)
+  walk_quickest_route(tab, first_word: "box")
+  expect tab.count(css(".earned")) == 2
+  expect text_of(tab, "#best") == "Your best here: 2 stars, in 7 days."
+}
+
 test "a tab that has missed a best doesn't save a worse one over it" {
   tab = open_tab("/")
   tab.store(:local, "best/early/1", `{"stars":3,"days":7}`, is_heard: false)
