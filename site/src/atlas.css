@@ -1,4 +1,6 @@
-.seasons { display: grid; grid-template-columns: repeat(3, 1fr); gap: 0.5rem }
+.atlas { width: min(36rem, 100vw - 1rem); max-width: none }
+form { gap: 0.8rem }
+.seasons { display: grid; grid-template-columns: repeat(3, 1fr); gap: 0.5rem; margin-top: 0.4rem }
 
 .seasons button {
   display: grid;
@@ -17,6 +19,14 @@
 .seasons button[aria-pressed="true"] { border-color: var(--rust) }
 .seasons small { color: inherit }
 b { font: 700 1rem/1.15 var(--font-heading) }
-svg { width: 100% }
+.total { font-size: 0.8rem; font-weight: 600; line-height: 1.2 }
+svg { width: 100%; height: 3.25rem }
 circle { fill: var(--deep-water) }
 path { fill: none; stroke: #4aa9bd; stroke-width: 4; stroke-linecap: round }
+
+@media (max-width: 480px) {
+  .atlas { padding: 0.9rem }
+  .seasons { gap: 0.3rem }
+  b { font-size: 0.9rem }
+  svg { height: 2.25rem }
+}

@@ -2,22 +2,25 @@
 import widgets/dialog { Dialog }
 import ./play
 import ./seasons { LandId, LandNumber, Season, land_count }
+import ./tiles { Tiles }
+import ./wording { stars }
 
 pub view Atlas(on.close) {
   var season = play.land_id.season
   var number: LandNumber? = play.land_id.number
 
-  fn submit() {
-    id = LandId { season: @season, number: @number else return }
+  fn go(to: LandNumber) {
+    id = LandId { season: @season, number: to }
     if id != play.land_id { play.set_out(id) }
     on.close()
   }
 
-  <Dialog aria-label="Choose a land" on.close={on.close()}>
-    <form on.submit={submit()}>
+  <Dialog class="atlas" aria-label="Choose a land" on.close={on.close()}>
+    <form on.submit={go(@number else return)}>
       <h2>"Choose a land"</h2>
       <div class="seasons" role="group" aria-label="Season">
         for choice in Season.all {
+          total = play.record.total(choice)
           <button
             type="button"
             id="season-{choice.name}"
@@ -28,9 +31,11 @@ pub view Atlas(on.close) {
             <Sketch season={choice}/>
             <b>{choice.title}</b>
             <small>"{choice.columns().sum() - 1} pools"</small>
+            <span class="total">"{total.lands} of {land_count} lands, {stars(total.stars)}"</span>
           </button>
         }
       </div>
+      <Tiles key={@season} season={@season} on.pick={go(value)}/>
       <label>
         "Land number"
         <input id="land-number" inputmode="numeric" value={edit @number}/>

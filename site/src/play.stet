@@ -28,7 +28,8 @@ pub var remark: Text = wording.remark(@game)
 // Whether the move that was just made in this tab set the land's best.
 pub var is_new_best = false
 
-pub live chapter = @saves.record.chapter(@land_id)
+pub live record = @saves.record
+pub live chapter = @record.chapter(@land_id)
 pub live journey = @game.journey
 pub live terrain = @journey.land.terrain
 pub live is_cut_off = @journey.way_on() is none

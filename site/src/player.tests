@@ -50,4 +50,15 @@ pub fn go_to(tab: BrowserTab, number: Int, season: Season = :early) {
   tab.click("Set out")
 }
 
+// These two read "Choose a land", which has to be open. A tile gives the stars that are drawn on
+// it and then its mark, as in "2 under way".
+pub fn tile(tab: BrowserTab, number: Int) -> Text {
+  stars = tab.count(css("#tile-{number} .won"))
+  "{stars} {text_of(tab, "#tile-{number} small")}".trim()
+}
+
+pub fn total(tab: BrowserTab, season: Season = :early) -> Text {
+  text_of(tab, "#season-{season.name} .total")
+}
+
 pub fn text_of(tab: BrowserTab, selector: Str) -> Text { tab.texts(css(selector)).join(" | ") }

@@ -76,6 +76,27 @@ test "no move is lost, whichever tab it's made in" with test_tabs {
   }
 }
 
+test "a tile is under way exactly when its game is unfinished and isn't as it began" with test_tabs {
+  set_time_limit(2m)
+  var rng = random.new(each(200..206))
+  id = draw_land(edit rng)
+  fresh = Game(generate(id))
+  var game = copy fresh
+  tab = open_tab("/")
+  tab.store(:local, "journey", json.encode(Bookmark { land: id }))
+
+  for _ in 0..14 {
+    tab.click(css("#atlas"))
+    has_more = game.journey.stops.size > 1 or game.named.size > fresh.named.size or game.was_helped
+    expect tab.has_text(css("#tile-{id.number}"), "under way")
+      == (has_more and game.journey.stage() != :arrived)
+    tab.click("Cancel")
+    move = draw_move(game, edit rng)
+    make_move(edit game, move)
+    make_move_on_page(tab, move)
+  }
+}
+
 fn make_move_on_page(tab: BrowserTab, move: Move) {
   match move {
     :cross(to, typed) => player.walk(tab, to, typed)

@@ -3,7 +3,7 @@ import json { Json }
 import ./bookmark { Bookmark }
 import ./game { Game }
 import ./generator { generate }
-import ./seasons { LandId }
+import ./seasons { LandId, Season, land_count }
 
 pub const most_stars = 3
 
@@ -56,7 +56,10 @@ pub fn Record.keep(edit self, id: LandId, game: Game) -> Bool {
   // Only a journey that reached the river sets a best, and then both its stars and its days.
   claim result
     == (game.journey.stage() == :arrived
-      and (if was is some(best) { stars > best.stars or (stars == best.stars and days < best.days) }))
+      and (if was is some(best) {
+        stars > best.stars or (stars == best.stars and days < best.days)
+      }))
+
   claim if result {
     @chapter(id).best is some(best) and best.stars == stars and best.days == days
   } else {
@@ -77,7 +80,10 @@ pub fn Record.keep(edit self, id: LandId, game: Game) -> Bool {
   known = @chapter(id)
   earned = game.stars(known.given)
   var news = Chapter { bookmark: Bookmark(id, game) }
-  if not earned.is_empty() { news.best = Score { stars: earned.size, days: game.journey.day } }
+  if not earned.is_empty() {
+    news.best = Score { stars: earned.size, days: game.journey.day }
+  }
+
   if game.hint?.word_given() is some(word) { news.given.push(word) }
   @merge(id, news)
   @chapter(id).best != known.best
@@ -104,4 +110,21 @@ pub fn Record.merge(edit self, id: LandId, news: Chapter) {
 
 pub fn Record.resume(self, id: LandId) -> Game {
   (@chapter(id).bookmark else Bookmark {}).resume_in(generate(id))
+}
+
+// Only a saved journey that still fits its land counts, so this has to make the land.
+pub fn Record.is_under_way(self, id: LandId) -> Bool {
+  if @chapter(id).bookmark is none { return false }
+  game = @resume(id)
+  game.journey.stage() != :arrived and game != Game(game.journey.land)
+}
+
+// A land with no best has 0.
+pub fn Record.stars(self, id: LandId) -> Int { @chapter(id).best?.stars else 0 }
+
+pub data Total { lands: Int, stars: Int }
+
+pub fn Record.total(self, season: Season) -> Total {
+  stars = List.filled_by(land_count, i => @stars(LandId { season, number: i + 1 }))
+  Total { lands: stars.count(count => count > 0), stars: stars.sum() }
 }

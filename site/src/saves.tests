@@ -1,6 +1,6 @@
 import test_tabs { css, open_blank_tab, open_tab, role }
 import ./player {
-  army, dogs, farms, go_to, guess, houses, luggage, money, river, text_of, walk,
+  army, dogs, farms, go_to, guess, houses, luggage, money, river, text_of, tile, total, walk,
   walk_quickest_route, walk_slow_route,
 }
 
@@ -18,8 +18,11 @@ test "a land that's put aside keeps its crossings, names, hint and help, and its
   walk(tab, luggage_in_land_2, "kit")
   tab.reload()
   expect text_of(tab, "#atlas") == "After the rains, land 2" and text_of(tab, "#day") == "Day 1"
+  tab.click(css("#atlas"))
+  expect [tile(tab, 1), tile(tab, 2), tile(tab, 3)] == ["0 under way", "0 under way", "0"]
+  expect total(tab) == "0 of 500 lands, 0 stars"
 
-  go_to(tab, 1)
+  tab.click(css("#tile-1"))
   expect text_of(tab, "#day") == "Day 1" and text_of(tab, "#pool-{houses} .title") == "Houses"
   expect text_of(tab, "#remark").starts_with("Head for “platoon, sergeant, grenade”.")
   for (place, word) in [(army, "kit"), (farms, "field"), (river, "fork")] { walk(tab, place, word) }
@@ -54,7 +57,9 @@ test "a damaged journey restarts only its own land, whose best stays" {
   tab.reload()
   expect text_of(tab, "#atlas") == "After the rains, land 2"
   expect text_of(tab, ".journal h3") == "KIT"
-  go_to(tab, 1)
+  tab.click(css("#atlas"))
+  expect tile(tab, 1) == "3" and tile(tab, 2) == "0 under way"
+  tab.click(css("#tile-1"))
   expect text_of(tab, "#day") == "Day 0"
   walk_slow_route(tab)
   expect text_of(tab, "#best") == "Your best here: 3 stars, in 7 days."
@@ -173,6 +178,41 @@ test "a tab that has missed a save still finds that land as it was left" {
   tab.store(:local, "journey/early/2", `{"crossings":[{"to":1,"word":"kit"}]}`, is_heard: false)
   go_to(tab, 2)
   expect text_of(tab, ".journal h3") == "KIT"
+}
+
+test "a tab that slept wakes in the land that the other went on to, and they share the record" {
+  (first, second) = (open_tab("/"), open_tab("/"))
+  second.hide()
+  walk_quickest_route(first)
+  go_to(first, 2)
+  walk(first, luggage_in_land_2, "kit")
+  second.show()
+  expect text_of(second, "#atlas") == "After the rains, land 2"
+  expect text_of(second, "#day") == "Day 1"
+
+  for (place, word) in [(3, "chest"), (6, "file"), (river, "stream")] { walk(second, place, word) }
+  for tab in [first, second] {
+    expect tab.is_visible("The river, in 6 days")
+    tab.click(css("#atlas"))
+    expect total(tab) == "2 of 500 lands, 6 stars"
+  }
+}
+
+test "a tab that was frozen, and heard nothing, wakes to the whole record" {
+  (played, frozen) = (open_tab("/"), open_tab("/", browser: "other"))
+  walk_quickest_route(played)
+  go_to(played, 2)
+  walk(played, luggage_in_land_2, "kit")
+  frozen.hide()
+  for key in played.stored_keys(:local) {
+    frozen.store(:local, key, played.stored(:local, key), is_heard: false)
+  }
+
+  frozen.show()
+  expect text_of(frozen, "#atlas") == "After the rains, land 2"
+  expect text_of(frozen, ".journal h3") == "KIT"
+  frozen.click(css("#atlas"))
+  expect total(frozen) == "1 of 500 lands, 3 stars"
 }
 
 test "a look at another tab leaves a half-typed word alone" {
