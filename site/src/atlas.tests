@@ -1,4 +1,7 @@
+import json
 import test_tabs { css, open_tab }
+import ./bookmark { Bookmark }
+import ./generator { generate }
 import ./player { go_to, guess, luggage, ships, text_of, walk, walk_quickest_route }
 
 with test_tabs
@@ -46,4 +49,33 @@ test "the river leads on to the next land, or to a harder season" {
   walk_quickest_route(tab)
   tab.click(button)
   expect text_of(tab, "#atlas") == land and text_of(tab, "#day") == "Day 0"
+  expect tab.is_focused(css("h2", text: "Where next?"))
+}
+
+test "Next land passes over the lands that have a best, and opens one where it was left" {
+  tab = open_tab("/")
+  go_to(tab, 3)
+  tab.click(css("#hint"))
+  hint = text_of(tab, "#remark")
+  for number in [1, 2, 500] {
+    go_to(tab, number)
+    for next in generate(LandId { number }).best.route { walk(tab, next.to, next.word) }
+  }
+
+  go_to(tab, each(1, 500))
+  tab.click("Next land")
+  expect text_of(tab, "#atlas") == "After the rains, land 3" and text_of(tab, "#remark") == hint
+  expect tab.is_focused(css("#word"))
+}
+
+test "the focus goes into the next land, however that land was left" {
+  (button, land) = each(("Next land", "early/2"), ("Harder", "dry/1"))
+  id = if button == "Harder" { LandId { season: :dry } } else { LandId { number: 2 } }
+  route = generate(id).best.route
+  steps = each(1, route.size)
+  tab = open_tab("/")
+  tab.store(:local, "journey/{land}", json.encode(Bookmark { land: id, crossings: route[..steps] }))
+  walk_quickest_route(tab)
+  tab.press_in(button, "enter")
+  expect tab.count(css(".journal li")) == steps and tab.is_focused(css("aside h2"))
 }

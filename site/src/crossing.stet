@@ -7,7 +7,7 @@ import ./wording { blanks, outlook, place_name }
 
 pub view TrailChoices() {
   <section class="stack">
-    <h2 tabindex="-1" autofocus={play.journey.day > 0}>"Where next?"</h2>
+    <h2 id="where-next" tabindex="-1" autofocus={play.journey.day > 0}>"Where next?"</h2>
     for place in play.terrain.neighbors(play.journey.at) {
       <button
         id="trail-to-{place}"

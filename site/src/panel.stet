@@ -6,6 +6,7 @@ import ./guessing { GuessForm }
 import ./herd { Elephant }
 import ./journal { Journal }
 import ./play
+import ./seasons { LandId }
 import ./wording { outlook, place_name }
 
 pub view Panel() {
@@ -55,12 +56,18 @@ view Destination(place: Int) {
   </section>
 }
 
+// Anything else that the new land's panel may show takes the focus by itself.
+fn move_on(id: LandId) {
+  play.set_out(id)
+  if play.journey.day == 0 and play.chosen is none { Window.focus("where-next") }
+}
+
 view Actions() {
   <div class="row">
     if play.journey.stage() == :walking and not play.is_cut_off { <HintButton/> }
     if play.journey.stage() == :arrived {
-      <button class="primary" on.click={play.set_out(play.land_id.next())}>"Next land"</button>
-      if play.land_id.harder() is some(id) { <button on.click={play.set_out(id)}>"Harder"</button> }
+      <button class="primary" on.click={move_on(play.record.next_land(play.land_id))}>"Next land"</button>
+      if play.land_id.harder() is some(id) { <button on.click={move_on(id)}>"Harder"</button> }
     }
     if play.journey.day > 0 {
       <button

@@ -128,3 +128,40 @@ pub fn Record.total(self, season: Season) -> Total {
   stars = List.filled_by(land_count, i => @stars(LandId { season, number: i + 1 }))
   Total { lands: stars.count(count => count > 0), stars: stars.sum() }
 }
+
+// Where "Next land" leads.
+pub fn Record.next_land(self, from: LandId) -> LandId {
+  claim result.season == from.season and result != from
+
+  // A land with no best comes before one that lacks a star, and of two alike the nearer is taken.
+  claim every other: LandId {
+    if other.season == from.season and other != from {
+      urgency(@chapter(result).best) >= urgency(@chapter(other).best)
+        and (if urgency(@chapter(result).best) == urgency(@chapter(other).best) {
+          distance(from, result) <= distance(from, other)
+        })
+    }
+  }
+
+  @first_after(from, 1) else @first_after(from, most_stars) else from.next()
+}
+
+// Returns the first of the season's other lands that has fewer stars than this.
+fn Record.first_after(self, from: LandId, stars: Int) -> LandId? {
+  for step in 1..land_count {
+    id = LandId { season: from.season, number: (from.number + step - 1) % land_count + 1 }
+    if @stars(id) < stars { return id }
+  }
+
+  none
+}
+
+spec fn urgency(best: Score?) -> Int {
+  score = best else return 2
+  if score.stars < 3 { 1 } else { 0 }
+}
+
+// How many numbers lie ahead of `from` up to `to`, going round from 500 to 1.
+spec fn distance(from: LandId, to: LandId) -> Int {
+  if to.number > from.number { to.number - from.number } else { to.number + 500 - from.number }
+}
