@@ -66,7 +66,9 @@ view Actions() {
   <div class="row">
     if play.journey.stage() == :walking and not play.is_cut_off { <HintButton/> }
     if play.journey.stage() == :arrived {
-      <button class="primary" on.click={move_on(play.record.next_land(play.land_id))}>"Next land"</button>
+      <button class="primary" on.click={move_on(play.record.next_land(play.land_id))}>
+        "Next land"
+      </button>
       if play.land_id.harder() is some(id) { <button on.click={move_on(id)}>"Harder"</button> }
     }
     if play.journey.day > 0 {

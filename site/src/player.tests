@@ -1,6 +1,7 @@
 // Steps for the page tests, which play the first land. Its quickest route takes 7 days, by luggage,
 // army and farms. Houses is a dead end, and money is dry before anyone can get there.
 import test_tabs { BrowserTab, css }
+import ./moves { Move }
 import ./seasons { Season }
 
 pub const trees = 0
@@ -41,6 +42,15 @@ pub fn guess(tab: BrowserTab, place: Int, subject: Str) {
   pick(tab, place)
   tab.type("What is this waterhole’s subject?", subject)
   tab.press("enter")
+}
+
+pub fn make_move_on_page(tab: BrowserTab, move: Move) {
+  match move {
+    :cross(to, typed) => walk(tab, to, typed)
+    :guess(place, typed) => guess(tab, place, typed)
+    :ask => tab.click(css("#hint"))
+    :start_over => tab.click("Start over")
+  }
 }
 
 pub fn go_to(tab: BrowserTab, number: Int, season: Season = :early) {

@@ -9,7 +9,7 @@ import ./game { Game }
 import ./generator { generate }
 import ./lexicon { normalize, shared_words }
 import ./moves { Move, draw_land, draw_move, hidden_places, make_move, note_given }
-import ./player { text_of }
+import ./player { make_move_on_page, text_of }
 import ./seasons { LandId }
 
 const question_mark = ".emblem path[d*='M9.09 9a3 3 0 0 1 5.83 1']"
@@ -76,7 +76,8 @@ test "no move is lost, whichever tab it's made in" with test_tabs {
   }
 }
 
-test "a tile is under way exactly when its game is unfinished and isn't as it began" with test_tabs {
+test "a tile is under way exactly when its game is unfinished and isn't as it began"
+    with test_tabs {
   set_time_limit(2m)
   var rng = random.new(each(200..206))
   id = draw_land(edit rng)
@@ -94,15 +95,6 @@ test "a tile is under way exactly when its game is unfinished and isn't as it be
     move = draw_move(game, edit rng)
     make_move(edit game, move)
     make_move_on_page(tab, move)
-  }
-}
-
-fn make_move_on_page(tab: BrowserTab, move: Move) {
-  match move {
-    :cross(to, typed) => player.walk(tab, to, typed)
-    :guess(place, typed) => player.guess(tab, place, typed)
-    :ask => tab.click(css("#hint"))
-    :start_over => tab.click("Start over")
   }
 }
 
