@@ -57,7 +57,7 @@ pub fn Bookmark.resume_in(self, take land: Land) -> Game {
 }
 
 // Only the order in which the places were named may differ.
-spec fn is_as_left(back: Game, left: Game) -> Bool {
+pub spec fn is_as_left(back: Game, left: Game) -> Bool {
   identical(back.journey, left.journey)
     and identical(back.hint, left.hint)
     and back.was_helped == left.was_helped

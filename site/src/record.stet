@@ -1,6 +1,6 @@
 // What the player has done in every land.
 import json { Json }
-import ./bookmark { Bookmark }
+import ./bookmark { Bookmark, is_as_left }
 import ./game { Game }
 import ./generator { generate }
 import ./seasons { LandId, Season, land_count }
@@ -112,6 +112,16 @@ pub fn Record.resume(self, id: LandId) -> Game {
   (@chapter(id).bookmark else Bookmark {}).resume_in(generate(id))
 }
 
+// A game that was kept in its own land comes back as it was left.
+pub proof fn resumes_as_left(record: Record, id: LandId, game: Game) {
+  require record.chapter(id).bookmark == Bookmark(id, game)
+  claim if generate(id) returns land
+      and identical(land, game.journey.land)
+      and record.resume(id) returns back {
+    is_as_left(back, game)
+  }
+}
+
 // Only a saved journey that still fits its land counts, so this has to make the land.
 pub fn Record.is_under_way(self, id: LandId) -> Bool {
   if @chapter(id).bookmark is none { return false }
@@ -148,7 +158,21 @@ pub fn Record.next_land(self, from: LandId) -> LandId {
 
 // Returns the first of the season's other lands that has fewer stars than this.
 fn Record.first_after(self, from: LandId, stars: Int) -> LandId? {
+  claim if result is some(id) {
+    id.season == from.season and id != from and @stars(id) < stars
+  }
+
+  claim every other: LandId {
+    if other.season == from.season and other != from and @stars(other) < stars {
+      result is some(id) and distance(from, id) <= distance(from, other)
+    }
+  }
+
   for step in 1..land_count {
+    invariant every other: LandId {
+      if other.season == from.season and distance(from, other) < step { @stars(other) >= stars }
+    }
+
     id = LandId { season: from.season, number: (from.number + step - 1) % land_count + 1 }
     if @stars(id) < stars { return id }
   }
