@@ -20,6 +20,7 @@ form { gap: 0.8rem }
 .seasons small { color: inherit }
 b { font: 700 1rem/1.15 var(--font-heading) }
 .total { font-size: 0.8rem; font-weight: 600; line-height: 1.2 }
+.total span { white-space: nowrap }
 svg { width: 100%; height: 3.25rem }
 circle { fill: var(--deep-water) }
 path { fill: none; stroke: #4aa9bd; stroke-width: 4; stroke-linecap: round }

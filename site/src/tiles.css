@@ -57,3 +57,7 @@ small {
   .star { width: 0.75rem; height: 0.75rem }
   small { padding-inline: 0.2rem; font-size: 0.65rem }
 }
+
+@media (max-width: 355px) {
+  ul { grid-template-columns: repeat(4, minmax(0, 1fr)) }
+}

@@ -94,12 +94,20 @@ test "Enter in the number field goes to that number, and not to a tile" {
 test "the record fits a small phone, with tiles that a finger can press" {
   set_time_limit(2m)
   tab = open_blank_tab()
-  tab.resize(320, 640)
+  width = each(320, 360)
+  tab.resize(width, 640)
+  for number in [1, 2] {
+    tab.store(:local, "journey/early/{number}", `{"was_helped":true}`)
+  }
+
   tab.visit("/")
-  tab.click(css("#hint"))
   tab.click(css("#atlas"))
   expect not tab.overflows_horizontally(css("dialog"))
   for box in tab.bounding_boxes(css(".tile")) {
-    expect 0.0 <= box.x and box.x + box.width <= 320.0 and box.width >= 44.0 and box.height >= 44.0
+    expect 0.0 <= box.x and box.x + box.width <= F64(width)
+    expect box.width >= 44.0 and box.height >= 44.0
   }
+
+  marks = tab.bounding_boxes(css(".tile small"))
+  expect marks[0].x + marks[0].width <= marks[1].x
 }
