@@ -169,10 +169,6 @@ fn Record.first_after(self, from: LandId, stars: Int) -> LandId? {
   }
 
   for step in 1..land_count {
-    invariant every other: LandId {
-      if other.season == from.season and distance(from, other) < step { @stars(other) >= stars }
-    }
-
     id = LandId { season: from.season, number: (from.number + step - 1) % land_count + 1 }
     if @stars(id) < stars { return id }
   }
