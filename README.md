@@ -35,7 +35,7 @@ collects every word that you've crossed on under "Her memory".
   their own land.
 - **Each land keeps a best:** the stars and days of one journey that reached the river. Another
   replaces it with more stars, or as many in fewer days. "A new best!" is said as the herd arrives,
-  and not again after a reload or on a later visit.
+  in the tab that made the crossing, and not again after a reload or on a later visit.
 - **A word that she gives,** by a riddle or outright, stays given in that land for good. It's still
   accepted, but earns no third star. A hint that only shows the way gives no word.
 - **"Choose a land"** has each season's total, and its lands as tiles, 20 at a time. A tile shows
@@ -49,7 +49,9 @@ collects every word that you've crossed on under "Her memory".
 - **A journey that's damaged or no longer fits** restarts only its own land, whose best and given
   words stay.
 - **A save from before there was a record** becomes its land's journey, and its best if it's at the
-  river. A word that its showing hint gives counts as given.
+  river. A word that its showing hint gives counts as given. It's moved into the record, where an
+  older page won't find it.
+- **If the browser won't save,** the panel says so, and the next move tries again.
 
 These must always hold:
 
@@ -57,7 +59,11 @@ These must always hold:
 - Nothing that you do in one land changes another's journey, given words or best.
 - No journey that crosses on a word that she gave in that land earns the third star.
 
-One limit: a browser that's killed can lose its last minute of saves.
+Two limits: a browser that's killed can lose its last minute of saves, and a stored best is taken on
+trust, since it has to outlast its journey.
+
+With all 1,500 lands played, Chromium on a four-core machine opened the page in under 0.5 s, opened
+"Choose a land" in about 0.2 s, and made a move in under 0.1 s.
 
 ## How a guess is judged
 
@@ -118,7 +124,8 @@ The owner has settled the first four.
 - The crossing that a hint names is on a listed, unspent word, finds water, and leaves a way to the
   river by the day that was promised.
 - The first star is earned exactly at the river. The second also needs that no route from the start
-  is quicker, and the third that no hint was given since the herd last set out.
+  is quicker. The third needs no hint since the herd last set out, and no crossing on a word among
+  the given ones. That the arrival is passed its own land's given words is only tested.
 
 **Named places** (game.stet, subjects.stet)
 
@@ -139,11 +146,21 @@ The owner has settled the first four.
   more than that waterhole and its word's two meanings, first letter and length. The last hint tells
   no more than that waterhole and the word.
 
-**Saving** (bookmark.stet)
+**The record** (record.stet, bookmark.stet)
 
-- Any game, resumed from its bookmark in the same land, has the same journey, the same named places,
-  the same hint and the same claim to the third star. That the page stores the bookmark, reads it
-  back and makes the same land again is only tested.
+- No change to the record makes a land's best worse, or takes back a given word.
+- Noting a game sets a new best exactly when it's at the river, and there's no best yet or it has
+  more stars, or as many in fewer days. The best is then that game's own stars and days. Taking in a
+  stored best keeps the better of the two whole.
+- Noting a game makes the word of its riddle or answer given, and no other. A game that crossed on a
+  given word is never put down as three stars.
+- Noting a game, or taking in what's stored for a land, changes no other land.
+- Any game, resumed from the record in the same land, has the same journey, the same named places,
+  the same hint and the same help taken.
+- "Next land" picks the land that the rule above says.
+
+These are about the record that a tab holds. That the page notes every move under the right land,
+stores the record, reads it back and makes the same land again is only tested.
 
 The proofs cover calls that return. They share with the code the small functions that look up a word
 and a place's subject, and that tidy what's typed. The claim on her memory also trusts Stet's
@@ -158,6 +175,10 @@ experimental model of a page.
 - That the lands stay the same. A digest pins the subjects, drying and trails of all 1,500.
 - That a game comes back from its saved text, on drawn games in drawn lands. An older save and
   damaged saves are tried on the page, and so are drawn games that move between two tabs.
+- Storing the record (saves.stet): old saves, damage to each part, full storage, and tabs that have
+  slept or missed a save. Drawn games across three lands and two tabs have to match a plain model.
+- The seasons' totals and the "under way" mark. One test opens the page with all 1,500 lands in the
+  record, but the times above were measured by hand.
 - All that the page draws and says, and the order of the three hints. Besides fixed journeys, 24
   drawn games in drawn lands are played on the page, with reloads. After each move, the map, the
   panel and the save have to match the game, and no hidden subject's title or picture may show.
@@ -172,11 +193,11 @@ It's all in site/src.
 | Part | Files |
 |-|-|
 | Words | meanings.txt, subjects, lexicon |
-| Rules | terrain, routes, land, journey, game, bookmark |
+| Rules | terrain, routes, land, journey, game, bookmark, record |
 | Making lands | seasons, layout, generator |
-| State and sentences | play, wording, secrecy |
+| State and sentences | play, saves, wording, secrecy |
 | The map | map, scenery, trails, pool, herd, emblems |
-| The rest of the page | app, panel, crossing, guessing, ending, journal, atlas, memory |
+| The rest of the page | app, panel, crossing, guessing, ending, journal, atlas, tiles, memory |
 
 To add a word, add a line to meanings.txt, in alphabetical order. Its meanings mustn't use the word,
 or any name of its subjects. Lands are made from the table, so a new word can change them. The
@@ -185,4 +206,7 @@ journey that no longer fits its land starts afresh.
 
 The page uses Stet's look, icons, dialog and extra/zoomable. It leaves combobox, since suggestions
 would give the answers away, and toasts, since a reply should stay by its field while you think. It
-leaves extra/data_table too, since the journal and her memory are dictionary entries with no columns.
+leaves extra/data_table too, since the journal and her memory are dictionary entries with no columns,
+and the tiles have none either. The seasons stay buttons and not widgets/tabs, since they also choose
+the season for the number field. The tiles are plain buttons that Tab reaches, so they need no
+widgets/list_keys.
