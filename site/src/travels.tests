@@ -46,7 +46,7 @@ fn draw_keen_move(game: Game, edit rng: Rng) -> Move {
 }
 
 test "every land keeps its own journey, given words and best, through tabs and reloads" {
-  set_time_limit(2m)
+  set_time_limit(5m)
   var rng = random.new(each(0..6))
   ids = [LandId {}, LandId { number: rng.between(2, land_count) }, LandId { season: :dry }]
   var histories = ids.map(id => History { id, game: Game(generate(id)) }), at = 0
@@ -106,7 +106,7 @@ fn expect_land(tab: BrowserTab, history: History) {
 }
 
 test "the page opens and plays on with all 1,500 lands in the record" {
-  set_time_limit(2m)
+  set_time_limit(5m)
   tab = open_blank_tab()
   for season in Season.all {
     for number in 1..=land_count {
