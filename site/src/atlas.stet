@@ -31,7 +31,9 @@ pub view Atlas(on.close) {
             <Sketch season={choice}/>
             <b>{choice.title}</b>
             <small>"{choice.columns().sum() - 1} pools"</small>
-            <span class="total">"{total.lands} of {land_count} lands, " <span>{stars(total.stars)}</span></span>
+            <span class="total">
+              "{total.lands} of {land_count} lands, " <span>{stars(total.stars)}</span>
+            </span>
           </button>
         }
       </div>
