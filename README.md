@@ -63,7 +63,8 @@ Two limits: a browser that's killed can lose its last minute of saves, and a sto
 trust, since it has to outlast its journey.
 
 With all 1,500 lands played, Chromium on a four-core machine opened the page in under 0.5 s, opened
-"Choose a land" in about 0.2 s, and made a move in under 0.1 s.
+"Choose a land" in about 0.2 s, and made a move in under 0.1 s. With the processor slowed four
+times, the first two took 0.7 to 1.3 s.
 
 ## How a guess is judged
 
