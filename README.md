@@ -12,6 +12,14 @@ been tried in Chromium.
     stet prove          # proves the claims
     stet release        # writes the site to site/dist
 
+## An open question
+
+**What should a hint say about a picked trail that can't reach the river in time?** Its pool may be
+dry, a dead end, or out of unspent words, and the brief says that a hint points along a route that's
+still open. For now she says "I know no way to the river in time by “Houses”." That isn't counted as
+a hint: it costs no star, gives no word and isn't saved. The waterhole stays picked, and a hint that
+was showing stays too, below her reply.
+
 ## How to play
 
 - **Pick a waterhole and type a word.** The number on a trail is how many days it takes. A pool with
@@ -19,14 +27,33 @@ been tried in Chromium.
   costs nothing.
 - **Guess a distant waterhole's subject** from its three sample words. When the herd is next to it,
   you'll then see the first letter and the length of each word that leads there.
-- **Ask for a hint** to get the way, then a riddle, and then the word. It stays until the herd
-  walks or starts over.
+- **Ask for a hint** to get the way, then a riddle, and then the word. It's about the trail that
+  you've picked, and stays until the herd walks, you start over, or she gives you another.
 - **Earn three stars:** for reaching the river, for the quickest route, and for needing no help.
   The third needs no hint since the herd set out, and no crossing on a word that she gave you.
   Starting over gives back your words, and named places stay named.
 
 There are 533 words in 30 subjects, and 500 numbered lands in each of three seasons. The browser
 collects every word that you've crossed on under "Her memory".
+
+## Hints
+
+- **With a waterhole next to the herd picked,** the hint is about that trail. The first step gives
+  the soonest day on which the herd can reach the river that way, even if another trail is quicker.
+  The riddle and the answer are for one word that gets it there by that day, the first in the
+  alphabet if several do.
+- **With nothing picked, or a distant waterhole,** asking goes on with the showing hint. If none is
+  showing, she points along the quickest route. Either way, the hint's waterhole is then picked.
+- **One hint shows at a time,** and picking a waterhole doesn't change it. Asking about a different
+  trail replaces it and begins at the first step, even if you'd asked about that trail before. The
+  button says which step comes next.
+- **Every hint costs the same,** and its word counts as given, even once it has been replaced.
+- **A save from before a hint had its own trail** opens with its hint along the quickest route.
+
+These must always hold:
+
+- Asking for a hint never moves the herd, takes a day or names a place.
+- A showing hint is the same after a reload, after a visit to another land, and in another tab.
 
 ## The record
 
@@ -85,7 +112,7 @@ guess that uses none of them, such as `where people live` for Houses, is still t
 
 ## How the brief was read
 
-The owner has settled the first four.
+The owner has settled the first five, and what "The record" says of "A new best!" and "under way".
 
 - A crossing follows a trail on the map. Two waterholes with no trail can't be crossed between, even
   if their subjects share a word.
@@ -93,6 +120,7 @@ The owner has settled the first four.
   does for Cards, and a refusal says whether the word is listed at the far waterhole.
 - Choosing words is the player's job. The first hint doesn't warn that its route needs the right
   ones.
+- "Start over" isn't offered on day 0.
 - The brief accepts a crossing *exactly* when its word is listed, so a good word to a dry pool is
   accepted too. The page warns first, and the herd is then stranded.
 - "Distant" means more than one trail from the start. The river is always named, and getting to a
