@@ -67,6 +67,64 @@ pub fn quickest(terrain: Terrain, at: Int, day: Int, spent: [Text]) -> Plan? {
   none
 }
 
+pub spec fn heads_for(route: [Crossing], to: Int) -> Bool {
+  not route.is_empty() and route[0].to == to
+}
+
+// Says that no open route that begins with the same trail arrives sooner than `plan`, or on the
+// same day by a first word that's earlier in the alphabet.
+pub spec fn is_best_on_its_trail(
+  terrain: Terrain,
+  at: Int,
+  day: Int,
+  spent: [Text],
+  plan: Plan,
+) -> Bool {
+  every route: List<Crossing> {
+    every deadline: Int {
+      if is_open(terrain, at, day, spent, route, deadline) and heads_for(route, plan.route[0].to) {
+        plan.arrival < deadline
+          or (plan.arrival == deadline and plan.route[0].word <= route[0].word)
+      }
+    }
+  }
+}
+
+// Returns the best open route that begins with the trail to `to`, or none if no such route is open.
+pub fn quickest_by(terrain: Terrain, at: Int, day: Int, spent: [Text], to: Int) -> Plan? {
+  claim if result is some(plan) {
+    heads_for(plan.route, to)
+      and is_open(terrain, at, day, spent, plan.route, plan.arrival)
+      and is_best_on_its_trail(terrain, at, day, spent, plan)
+  }
+
+  claim every route: List<Crossing> {
+    every deadline: Int {
+      if is_open(terrain, at, day, spent, route, deadline) and heads_for(route, to) {
+        result is not none
+      }
+    }
+  }
+
+  if not terrain.has_water(at, day) or at == terrain.river() { return none }
+
+  for arrival in day..=max(day, latest_arrival) {
+    if search_by(terrain, at, day, spent, to, arrival) is some(route) {
+      return Plan { route, arrival }
+    }
+  }
+
+  prove every route: List<Crossing> {
+    every deadline: Int {
+      not (is_open(terrain, at, day, spent, route, deadline) and heads_for(route, to))
+    }
+  } by {
+    ends_with_the_season(terrain, at, day, spent, route, deadline)
+  }
+
+  none
+}
+
 fn search(terrain: Terrain, at: Int, day: Int, spent: [Text], deadline: Int) -> List<Crossing>? {
   claim if result is some(route) { is_open(terrain, at, day, spent, route, deadline) }
   claim if result is none {
@@ -81,39 +139,64 @@ fn search(terrain: Terrain, at: Int, day: Int, spent: [Text], deadline: Int) -> 
       if is_open(terrain, at, day, spent, route, deadline) { route[0].to >= to }
     }
 
-    days = terrain.trail_days(at, to) else continue
+    if search_by(terrain, at, day, spent, to, deadline) is some(route) { return route }
+  }
 
-    // If the herd couldn't go on even after a free crossing, there's no need to try each word.
-    if search(terrain, to, day + days, spent, deadline) is none {
-      prove every route: List<Crossing> {
-        if is_open(terrain, at, day, spent, route, deadline) { route[0].to != to }
-      } by {
-        open_with_fewer_spent(
-          terrain,
-          to,
-          day + days,
-          spent,
-          spent + [route[0].word],
-          route[1..],
-          deadline,
-        )
-      }
+  none
+}
 
-      continue
+// Looks only at the routes that begin with the trail to `to`.
+fn search_by(
+  terrain: Terrain,
+  at: Int,
+  day: Int,
+  spent: [Text],
+  to: Int,
+  deadline: Int,
+) -> List<Crossing>? {
+  proved require terrain.has_water(at, day) and at != terrain.river()
+  claim if result is some(found) {
+    is_open(terrain, at, day, spent, found, deadline) and heads_for(found, to)
+  }
+
+  claim every route: List<Crossing> {
+    if is_open(terrain, at, day, spent, route, deadline) and heads_for(route, to) {
+      result is some(found) and found[0].word <= route[0].word
+    }
+  }
+
+  days = try terrain.trail_days(at, to)
+
+  // If the herd couldn't go on even after a free crossing, there's no need to try each word.
+  if search(terrain, to, day + days, spent, deadline) is none {
+    prove every route: List<Crossing> {
+      if is_open(terrain, at, day, spent, route, deadline) { route[0].to != to }
+    } by {
+      open_with_fewer_spent(
+        terrain,
+        to,
+        day + days,
+        spent,
+        spent + [route[0].word],
+        route[1..],
+        deadline,
+      )
     }
 
-    words = shared_words(terrain.subject(at), terrain.subject(to))
-    for tried, word in words {
-      invariant every route: List<Crossing> {
-        if is_open(terrain, at, day, spent, route, deadline) and route[0].to == to {
-          not words[..tried].has(route[0].word)
-        }
-      }
+    return none
+  }
 
-      if spent.has(word) { continue }
-      if search(terrain, to, day + days, spent + [word], deadline) is some(rest) {
-        return [Crossing { to, word }] + rest
+  words = shared_words(terrain.subject(at), terrain.subject(to)).sorted()
+  for tried, word in words {
+    invariant every route: List<Crossing> {
+      if is_open(terrain, at, day, spent, route, deadline) and route[0].to == to {
+        not words[..tried].has(route[0].word)
       }
+    }
+
+    if spent.has(word) { continue }
+    if search(terrain, to, day + days, spent + [word], deadline) is some(rest) {
+      return [Crossing { to, word }] + rest
     }
   }
 

@@ -1,4 +1,5 @@
 import ./fixtures { dogs, luggage, river, small_terrain, trees }
+import ./subjects { Subject }
 import ./terrain { Trail, Waterhole }
 
 test "the route goes round a pool that would be dry, and may reach one on its last day" {
@@ -36,4 +37,44 @@ test "a word is saved for the trail that has no other" {
   plan = quickest(terrain, 0, 0, ["order"]) else panic("no route")
   expect plan.route.map(crossing => crossing.word) == ["subject", "seal"]
   expect quickest(terrain, 0, 0, ["order", "subject"]) is none
+}
+
+test "the route by a given trail may be slower than the quickest, or closed" {
+  var terrain = small_terrain()
+  expect quickest_by(terrain, trees, 0, [], each(dogs, river, trees, -1, 4)) is none
+  terrain.waterholes[dogs].last_day = 3
+  expect quickest_by(terrain, trees, 0, [], dogs)?.arrival == 5
+  expect quickest_by(terrain, trees, 0, [], luggage)?.arrival == 4
+  expect quickest_by(terrain, trees, 0, ["box", "case", "key", "trunk"], luggage) is none
+}
+
+test "no trail leads on from a dry pool or the river" {
+  var terrain = small_terrain()
+  expect quickest_by(terrain, dogs, 2, [], river)?.arrival == 4
+  expect quickest_by(terrain, dogs, 3, [], river) is none
+  terrain.waterholes[dogs].last_day = 9
+  expect quickest_by(terrain, river, 0, [], dogs) is none
+}
+
+test "the route by a given trail may turn back, on another word" {
+  var terrain = small_terrain()
+  terrain.waterholes[dogs].last_day = 9
+  plan = quickest_by(terrain, luggage, 1, ["box"], trees) else panic("no route")
+  expect plan.route.map(crossing => crossing.to) == [trees, luggage, dogs, river]
+  expect plan.route[..2].map(crossing => crossing.word) == ["case", "key"] and plan.arrival == 6
+}
+
+test "a given trail's first word is passed over if the quickest way on needs it" {
+  // ORDER, SEAL and SUBJECT join royalty to mail. Without SEAL, the herd has to go round by dogs.
+  subjects: List<Subject> = [:royalty, :mail, :dogs, :sea_life]
+  terrain = Terrain {
+    waterholes: subjects.map(subject => Waterhole { subject }),
+    trails: [(0, 1), (1, 2), (1, 3), (2, 3)].map(((a, b)) => Trail { a, b, days: 1 }),
+  }
+
+  for (spent, word, arrival) in [(0, "order", 2), (1, "subject", 2), (2, "seal", 3)] {
+    words: List<Text> = ["order", "subject"]
+    plan = quickest_by(terrain, 0, 0, words[..spent], 1) else panic("no route")
+    expect plan.route[0].word == word and plan.arrival == arrival
+  }
 }
