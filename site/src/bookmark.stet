@@ -7,12 +7,14 @@ import ./land { Land }
 import ./seasons { LandId }
 import ./terrain { Crossing }
 
+// `hint_to` is where the hint's trail leads. An older save lacks it, and means the quickest route.
 pub data Bookmark {
   land: LandId = LandId {},
   crossings: List<Crossing> = [],
   named: List<Int> = [],
   was_helped: Bool = false,
   hint: HintDepth? = none,
+  hint_to: Int? = none,
 }
 
 Bookmark is Json { is_saved = true }
@@ -21,6 +23,7 @@ spec fn Bookmark.describes(self, game: Game) -> Bool {
   goes_on(Journey(game.journey.land), @crossings, game.journey)
     and @was_helped == game.was_helped
     and @hint == game.hint?.depth
+    and @hint_to == game.hint?.next_crossing().to
     and every place: Int { @named.has(place) == game.named.has(place) }
 }
 
@@ -39,6 +42,7 @@ pub fn Bookmark.new(land: LandId, game: Game) -> Bookmark {
     named: game.named.keys(),
     was_helped: game.was_helped,
     hint: game.hint?.depth,
+    hint_to: game.hint?.next_crossing().to,
   }
 }
 
@@ -53,7 +57,7 @@ pub fn Bookmark.resume_in(self, take land: Land) -> Game {
 
   var journey = Journey(land)
   journey.follow(@crossings) catch _ { return Game(journey.land) }
-  Game.resumed(journey, @named, @was_helped, @hint)
+  Game.resumed(journey, @named, @was_helped, @hint, @hint_to)
 }
 
 // Only the order in which the places were named may differ.

@@ -1,5 +1,5 @@
 import random
-import test_tabs { css, open_tab }
+import test_tabs { css, open_blank_tab, open_tab }
 import ./moves { draw_land, draw_move, make_move }
 import ./player {
   army, dogs, farms, guess, luggage, river, ships, text_of, trees, walk, walk_quickest_route,
@@ -32,6 +32,44 @@ test "a save that's already in someone's browser still loads" with test_tabs {
   }
 
   expect tab.is_visible("The river, in 8 days")
+  expect text_of(tab, ".earned") == "Reached the river | By the quickest route"
+}
+
+test "a saved hint with no trail is the first crossing of the quickest route, as it used to be" (
+  seed: u32,
+) {
+  var rng = random.new(seed)
+  id = draw_land(edit rng)
+  var game = Game(generate(id))
+  for _ in 0..rng.below(8) { make_move(edit game, draw_move(game, edit rng)) }
+
+  old_save = Bookmark { ..Bookmark(id, game), was_helped: true, hint: :answer, hint_to: none }
+  way_on = if game.journey.stage() == :walking { game.journey.way_on() } else { none }
+  expect old_save.resume().hint?.plan == way_on
+}
+
+test "a riddle that was saved with no trail opens as it was left, and goes on" with test_tabs {
+  tab = open_blank_tab()
+  tab.store(
+    :local,
+    each("journey/early/1", "journey"),
+    `{"land":{"season":"early","number":1},"crossings":[],"named":[1,2,8,0],"was_helped":true,"hint":"riddle"}`,
+  )
+  tab.visit("/")
+  expect text_of(tab, "#remark")
+    == "Here: an evergreen for hedges There: what a hat is carried in B _ _"
+  tab.click("Hint: the word")
+  expect text_of(tab, "#remark") == "Ah, I have it. The word is BOX."
+}
+
+test "a saved hint keeps to its trail, and is dropped if there's no such trail" with test_tabs {
+  tab = open_blank_tab()
+  to = each(dogs, trees, army, -1, 99)
+  tab.store(:local, "journey/early/1", `{"was_helped":true,"hint":"answer","hint_to":` + "{to}}")
+  tab.visit("/")
+  expect (text_of(tab, "#remark") == "Ah, I have it. The word is BARK.") == (to == dogs)
+  expect tab.count(css(".trail.hinted")) == if to == dogs { 1 } else { 0 }
+  walk_quickest_route(tab)
   expect text_of(tab, ".earned") == "Reached the river | By the quickest route"
 }
 

@@ -3,10 +3,10 @@ import json { Json }
 import ./journey { Journey }
 import ./land { Land }
 import ./lexicon { is_listed, normalize }
-import ./routes { Plan, is_open, none_is_sooner }
+import ./routes { Plan, is_best_on_its_trail, is_open, none_is_sooner }
 import ./terrain { Crossing, start }
 
-// Each hint at one waterhole tells more than the last.
+// Each hint about one trail tells more than the last.
 pub type HintDepth = direction | riddle | answer
 HintDepth is Json
 
@@ -21,10 +21,11 @@ pub fn Hint.word_given(self) -> Text? {
   if @depth == :direction { none } else { @next_crossing().word }
 }
 
-// Returns none if the herd has arrived, or has no way on.
-fn hint_for(journey: Journey, depth: HintDepth) -> Hint? {
-  plan = try journey.way_on()
-  if plan.route.is_empty() { none } else { Hint { plan, depth } }
+// The hint is about the trail to `to`, or else the quickest route. Returns none if the herd has
+// arrived, or has no way on by that trail.
+fn hint_for(journey: Journey, to: Int?, depth: HintDepth) -> Hint? {
+  place = to else try journey.way_on()?.route.first()?.to
+  Hint { plan: try journey.way_by(place), depth }
 }
 
 // `named` has the places whose subjects are shown.
@@ -37,20 +38,20 @@ pub type Game {
   claim every place: Int {
     if needs_no_guess(@journey, place) { @named.has(place) }
   }
-  // For as long as a hint is showing, it points along a route that's still open, and none is
-  // quicker.
+  // For as long as a hint is showing, it points along a route that's still open. None by the
+  // same trail is quicker, or as quick on a word that's earlier in the alphabet.
   claim if @hint is some(hint) {
     not hint.plan.route.is_empty()
       and is_open(
         @journey.land.terrain, @journey.at, @journey.day, @journey.spent, hint.plan.route,
         hint.plan.arrival,
       )
-      and none_is_sooner(
-        @journey.land.terrain, @journey.at, @journey.day, @journey.spent, hint.plan.arrival,
+      and is_best_on_its_trail(
+        @journey.land.terrain, @journey.at, @journey.day, @journey.spent, hint.plan,
       )
   }
-  // A hint can be worked out again from its depth, so that's all that a bookmark keeps.
-  claim if @hint is some(hint) { @journey.way_on() == hint.plan }
+  // A hint can be worked out again from its trail and depth, so that's all that a bookmark keeps.
+  claim if @hint is some(hint) { @journey.way_by(hint.next_crossing().to) == hint.plan }
   // No hint is free.
   claim @hint is none or @was_helped
 
@@ -73,7 +74,7 @@ pub fn Game.new(land: Land) -> Game {
         or place == land.terrain.river())
   }
 
-  Game.resumed(Journey(land), [], false, none)
+  Game.resumed(Journey(land), [], false, none, none)
 }
 
 pub fn Game.resumed(
@@ -81,21 +82,23 @@ pub fn Game.resumed(
   named: [Int],
   was_helped: Bool,
   depth: HintDepth?,
+  hint_to: Int?,
 ) -> Game {
   claim identical(result.journey, journey) and result.was_helped == was_helped
+
+  spec way = if hint_to is some(to) { (old journey).way_by(to) } else { (old journey).way_on() }
   claim result.hint?.depth
-    == if was_helped and journey.way_on() is some(plan) and not plan.route.is_empty() {
-      depth
-    } else {
-      none
-    }
+    == if was_helped and way is some(plan) and not plan.route.is_empty() { depth } else { none }
+  claim if result.hint is some(hint) and way is some(plan) {
+    hint.next_crossing().to == plan.route[0].to and hint.plan.arrival == plan.arrival
+  }
 
   claim every place: Int {
     result.named.has(place) == (named.has(place) or needs_no_guess(journey, place))
   }
 
   near = journey.land.terrain.neighbors(start) + [journey.land.terrain.river()] + journey.stops
-  hint = if was_helped and depth is some(asked) { hint_for(journey, asked) } else { none }
+  hint = if was_helped and depth is some(asked) { hint_for(journey, hint_to, asked) } else { none }
   Game { journey, named: Set.of(near + named), hint, was_helped }
 }
 
@@ -174,7 +177,7 @@ pub fn Game.ask_for_hint(edit self) {
     else => :answer
   }
 
-  hint = hint_for(@journey, depth) else return
+  hint = hint_for(@journey, @hint?.next_crossing().to, depth) else return
   @hint = hint
   @was_helped = true
 }

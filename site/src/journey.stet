@@ -161,7 +161,7 @@ pub fn Journey.follow(edit self, route: [Crossing]) {
   @follow(route[1..])
 }
 
-// The route that a hint points along.
+// The route that a hint points along if no trail has been picked.
 pub fn Journey.way_on(self) -> Plan? {
   claim if result is some(plan) {
     is_open(@land.terrain, @at, @day, @spent, plan.route, plan.arrival)
@@ -178,4 +178,9 @@ pub fn Journey.way_on(self) -> Plan? {
   }
 
   routes.quickest(@land.terrain, @at, @day, @spent)
+}
+
+// The route that a hint about the trail to `to` points along.
+pub fn Journey.way_by(self, to: Int) -> Plan? {
+  routes.quickest_by(@land.terrain, @at, @day, @spent, to)
 }
