@@ -152,34 +152,76 @@ pub fn Game.guess(edit self, place: Int, typed: Str) -> Bool {
   is_right
 }
 
-pub fn Game.ask_for_hint(edit self) {
-  // A herd that's still walking gets a hint whenever any route is open.
+// Where the trail that the next hint is about leads, or none if she's to choose it.
+fn Game.next_hint_to(self, picked: Int?) -> Int? {
+  if picked is some(place) and @journey.land.terrain.trail_days(@journey.at, place) is not none {
+    return place
+  }
+
+  @hint?.next_crossing().to
+}
+
+pub fn Game.next_hint_depth(self, picked: Int?) -> HintDepth {
+  hint = @hint else return :direction
+  if @next_hint_to(picked) != hint.next_crossing().to { return :direction }
+  if hint.depth == :direction { :riddle } else { :answer }
+}
+
+// `picked` is the waterhole that the player is looking at. Returns whether there was a hint to
+// give.
+pub fn Game.ask_for_hint(edit self, picked: Int?) -> Bool {
+  spec before = old @journey
+  spec terrain = before.land.terrain
+  spec showing = old @hint
+  spec is_near = picked is some(place) and terrain.trail_days(before.at, place) is not none
+
+  // A herd that's still walking gets a hint whenever a route is open by the picked trail, or by
+  // any trail if none is picked.
   claim every route: List<Crossing> {
     every deadline: Int {
       if not route.is_empty()
-          and is_open(
-            @journey.land.terrain, @journey.at, @journey.day, @journey.spent, route, deadline,
-          ) {
-        @hint is not none
+          and is_open(terrain, before.at, before.day, before.spent, route, deadline)
+          and (not is_near or picked == route[0].to) {
+        result
       }
     }
   }
 
+  // The hint is about the picked trail, or else the showing hint's, or else the quickest route.
+  claim if result {
+    @hint is some(hint)
+      and if is_near {
+        picked == hint.plan.route[0].to
+      } else if showing is some(shown) {
+        hint.plan == shown.plan
+      } else {
+        none_is_sooner(terrain, before.at, before.day, before.spent, hint.plan.arrival)
+      }
+  }
+
+  // On the same trail it goes a step further about the same word, and on another it begins again.
+  claim if result and @hint is some(hint) {
+    if showing is some(shown) and shown.plan.route[0].to == hint.plan.route[0].to {
+      hint.plan == shown.plan
+        and hint.depth == if shown.depth == :direction { :riddle } else { :answer }
+    } else {
+      hint.depth == :direction
+    }
+  }
+
+  // It's the step that the button named.
+  claim if result { @hint?.depth == (old self).next_hint_depth(picked) }
+
   // A hint takes no days and names no place.
   claim identical(@journey, old @journey) and identical(@named, old @named)
 
-  // Asking costs the third star only if there's a hint to give.
-  claim if @hint is none { identical(self, old self) }
+  // Asking costs the third star, or the hint that was showing, only if there's a hint to give.
+  claim if not result { identical(self, old self) }
 
-  depth: HintDepth = match @hint?.depth {
-    none => :direction
-    some(:direction) => :riddle
-    else => :answer
-  }
-
-  hint = hint_for(@journey, @hint?.next_crossing().to, depth) else return
+  hint = hint_for(@journey, @next_hint_to(picked), @next_hint_depth(picked)) else return false
   @hint = hint
   @was_helped = true
+  true
 }
 
 // The crossing that a hint names can be made now, finds water, and leaves a way to the river by the

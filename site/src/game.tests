@@ -15,11 +15,11 @@ test "after any wandering, hints lead to the river on the day they promise" (
     game.cross(to, words[turn % words.size]) catch _ { break }
   }
 
-  game.ask_for_hint()
+  _ = game.ask_for_hint(none)
   promised = game.hint?.plan.arrival else return
   while game.hint?.next_crossing() is some(next) {
     game.cross(next.to, next.word)
-    game.ask_for_hint()
+    _ = game.ask_for_hint(none)
   }
 
   expect game.journey.stage() == :arrived and game.journey.day == promised

@@ -53,7 +53,7 @@ pub fn make_move(edit game: Game, move: Move) {
   match move {
     :cross(to, typed) => game.cross(to, typed) catch _ {}
     :guess(place, typed) => _ = game.guess(place, typed)
-    :ask => game.ask_for_hint()
+    :ask => _ = game.ask_for_hint(none)
     :start_over => game = game.restarted()
   }
 }

@@ -90,10 +90,10 @@ view HintButton() {
 
   <button id="hint" on.click={ask()}>
     <Icon name={icons.lightbulb}/>
-    match play.game.hint?.depth {
-      none => "Hint: which way?"
-      some(:direction) => "Hint: a riddle"
-      else => "Hint: the word"
+    match play.game.next_hint_depth(play.chosen) {
+      :direction => "Hint: which way?"
+      :riddle => "Hint: a riddle"
+      :answer => "Hint: the word"
     }
   </button>
 }

@@ -64,8 +64,7 @@ pub fn guess(place: Int, typed: Str) -> Bool {
 }
 
 pub fn ask_for_hint() {
-  @game.ask_for_hint()
-  settle()
+  if @game.ask_for_hint(@chosen) { settle() }
 }
 
 pub fn start_over() {

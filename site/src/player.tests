@@ -48,7 +48,10 @@ pub fn make_move_on_page(tab: BrowserTab, move: Move) {
   match move {
     :cross(to, typed) => walk(tab, to, typed)
     :guess(place, typed) => guess(tab, place, typed)
-    :ask => tab.click(css("#hint"))
+    :ask => {
+      if tab.count(css("#all-trails")) == 1 { tab.click("All trails") }
+      tab.click(css("#hint"))
+    }
     :start_over => tab.click("Start over")
   }
 }
