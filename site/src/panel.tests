@@ -1,7 +1,7 @@
 import test_tabs { BrowserTab, css, open_tab }
 import ./player {
-  army, dogs, go_to, guess, houses, luggage, pick, ships, text_of, walk, walk_quickest_route,
-  walk_slow_route,
+  army, dogs, farms, go_to, guess, houses, luggage, money, pick, river, ships, text_of, walk,
+  walk_quickest_route, walk_slow_route,
 }
 
 with test_tabs
@@ -184,4 +184,34 @@ test "of two trails that are as quick, each has its own hint" {
     tab.click("Hint: a riddle")
     expect ask(tab, "the word") == "Ah, I have it. The word is {word}."
   }
+}
+
+test "asking about a dead end gets a plain answer, which costs no star" {
+  tab = open_tab("/")
+  walk(tab, dogs, "bark")
+  pick(tab, houses)
+  samples = tab.texts(css("#pool-{houses} .sample")).join(", ")
+  for _ in 0..2 {
+    expect ask(tab, "which way?") == "I know no way to the river in time by “{samples}”."
+  }
+
+  expect tab.count(css("#pool-{houses}.chosen")) == 1 and tab.count(css(".trail.hinted")) == 0
+  for (place, word) in [(ships, "dock"), (farms, "yard"), (river, "fork")] {
+    walk(tab, place, word)
+  }
+
+  expect text_of(tab, ".earned") == "Reached the river | Without a hint"
+}
+
+test "asking about a pool that will be dry leaves the showing hint as it was" {
+  tab = open_tab("/")
+  walk(tab, luggage, "trunk")
+  walk(tab, ships, "hold")
+  ask_for_riddle(tab, farms)
+  (riddle, trail) = (text_of(tab, "#remark"), hinted_trail(tab))
+  guess(tab, money, "money")
+  expect ask(tab, "which way?") == "I know no way to the river in time by “Money”. {riddle}"
+  expect hinted_trail(tab) == trail
+  tab.reload()
+  expect text_of(tab, "#remark") == riddle and text_of(tab, "#hint") == "Hint: the word"
 }

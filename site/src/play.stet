@@ -64,7 +64,11 @@ pub fn guess(place: Int, typed: Str) -> Bool {
 }
 
 pub fn ask_for_hint() {
-  if @game.ask_for_hint(@chosen) { settle() }
+  if @game.ask_for_hint(@chosen) {
+    settle()
+  } else if @chosen is some(place) {
+    @remark = wording.no_way_by(@game, place)
+  }
 }
 
 pub fn start_over() {

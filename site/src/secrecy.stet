@@ -59,6 +59,10 @@ pub proof fn remarks_keep_the_secret(a: Game, b: Game, place: Int) {
   claim if right_guess(a, place) returns said and right_guess(b, place) returns also_said {
     said == also_said
   }
+
+  claim if no_way_by(a, place) returns said and no_way_by(b, place) returns also_said {
+    said == also_said
+  }
 }
 
 // A refusal does say whether the word, or its singular, is listed at the far waterhole.

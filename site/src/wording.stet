@@ -43,8 +43,15 @@ pub fn remark(game: Game) -> Text {
 }
 
 pub fn right_guess(game: Game, place: Int) -> Text {
-  cheer = "{place_name(game, place)}, of course! It all comes back to me."
-  if game.hint is some(hint) { "{cheer}\n{advice(game, hint)}" } else { cheer }
+  above_hint(game, "{place_name(game, place)}, of course! It all comes back to me.")
+}
+
+pub fn no_way_by(game: Game, place: Int) -> Text {
+  above_hint(game, "I know no way to the river in time by “{place_name(game, place)}”.")
+}
+
+fn above_hint(game: Game, reply: Str) -> Text {
+  if game.hint is some(hint) { "{reply}\n{advice(game, hint)}" } else { reply }
 }
 
 fn situation(game: Game) -> Text {
