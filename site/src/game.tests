@@ -1,5 +1,7 @@
+import random
 import ./generator { generate }
 import ./lexicon { shared_words }
+import ./moves { draw_land, draw_move, make_move }
 import ./seasons { LandId }
 
 test "after any wandering, hints lead to the river on the day they promise" (
@@ -23,4 +25,33 @@ test "after any wandering, hints lead to the river on the day they promise" (
   }
 
   expect game.journey.stage() == :arrived and game.journey.day == promised
+}
+
+// Walks the trail on each of its words in turn, and returns the soonest arrival and its word.
+fn try_every_word(game: Game, to: Int) -> (Int, Text)? {
+  terrain = game.journey.land.terrain
+  var outcomes = List<(Int, Text)>()
+  for word in shared_words(terrain.subject(game.journey.at), terrain.subject(to)) {
+    var tried = copy game
+    tried.cross(to, word) catch _ { continue }
+    if tried.journey.way_on() is some(plan) { outcomes.push((plan.arrival, word)) }
+  }
+
+  outcomes.min()
+}
+
+test "each trail's hint has the day and the word that trying all of its words finds" (seed: u32) {
+  set_time_limit(2m)
+  var rng = random.new(seed)
+  var game = Game(generate(draw_land(edit rng)))
+  for _ in 0..rng.below(8) { make_move(edit game, draw_move(game, edit rng)) }
+
+  for to in game.journey.land.terrain.neighbors(game.journey.at) {
+    expected = try_every_word(game, to)
+    expect game.ask_for_hint(to) == (expected is not none)
+    if expected is some((arrival, word)) {
+      expect game.hint?.plan.arrival == arrival
+      expect game.hint?.next_crossing() == Crossing { to, word }
+    }
+  }
 }

@@ -5,7 +5,8 @@ import ./lexicon { entries, is_listed, shared_words }
 import ./seasons { LandId, Season, land_count }
 import ./subjects { Subject }
 
-pub type Move = cross(to: Int, typed: Text) | guess(place: Int, typed: Text) | ask | start_over
+pub type Move =
+  cross(to: Int, typed: Text) | guess(place: Int, typed: Text) | ask(picked: Int?) | start_over
 
 pub fn draw_land(edit rng: Rng) -> LandId {
   LandId { season: one_of(edit rng, Season.all), number: rng.between(1, land_count) }
@@ -15,7 +16,10 @@ pub fn draw_land(edit rng: Rng) -> LandId {
 pub fn draw_move(game: Game, edit rng: Rng) -> Move {
   journey = game.journey
   if journey.stage() != :walking { return :start_over }
-  if game.hint is some(hint) and hint.depth != :answer and rng.chance(0.5) { return :ask }
+  if game.hint is some(hint) and hint.depth != :answer and rng.chance(0.5) {
+    return :ask(if rng.chance(0.5) { hint.next_crossing().to } else { none })
+  }
+
   terrain = journey.land.terrain
   to = one_of(edit rng, terrain.neighbors(journey.at))
   (here, there) = (terrain.subject(journey.at), terrain.subject(to))
@@ -25,7 +29,8 @@ pub fn draw_move(game: Game, edit rng: Rng) -> Move {
 
   match (rng.below(12), way_on) {
     (0..=3, some(next)) => :cross(next.to, next.word)
-    (4 | 5, some(_)) => :ask
+    (4, some(_)) => :ask(rng.choice(hidden))
+    (5 | 10, some(_)) => :ask(to)
     (6, _) if journey.day > 0 => :start_over
     (7 | 8, _) if not hidden.is_empty() => {
       place = one_of(edit rng, hidden)
@@ -53,7 +58,7 @@ pub fn make_move(edit game: Game, move: Move) {
   match move {
     :cross(to, typed) => game.cross(to, typed) catch _ {}
     :guess(place, typed) => _ = game.guess(place, typed)
-    :ask => _ = game.ask_for_hint(none)
+    :ask(picked) => _ = game.ask_for_hint(picked)
     :start_over => game = game.restarted()
   }
 }

@@ -48,8 +48,13 @@ pub fn make_move_on_page(tab: BrowserTab, move: Move) {
   match move {
     :cross(to, typed) => walk(tab, to, typed)
     :guess(place, typed) => guess(tab, place, typed)
-    :ask => {
-      if tab.count(css("#all-trails")) == 1 { tab.click("All trails") }
+    :ask(picked) => {
+      if picked is some(place) {
+        pick(tab, place)
+      } else if tab.count(css("#all-trails")) == 1 {
+        tab.click("All trails")
+      }
+
       tab.click(css("#hint"))
     }
     :start_over => tab.click("Start over")

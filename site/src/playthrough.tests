@@ -31,9 +31,10 @@ test "the page shows a drawn game as it is, and no hidden subject, even after a 
     day_before = game.journey.day
     make_move(edit game, move)
     note_given(edit given, game)
+    closed = closed_trail(game, move)
     chosen = match move {
       :cross(place, _) | :guess(place, _) if game.journey.day == day_before => some(place)
-      :ask => game.hint?.next_crossing().to
+      :ask(_) => if closed is none { game.hint?.next_crossing().to } else { closed }
       else => none
     }
 
@@ -42,7 +43,11 @@ test "the page shows a drawn game as it is, and no hidden subject, even after a 
     expect_panel(tab, game, given)
     expect_trails(tab, game, chosen)
     expect_no_hidden_subject(tab, game, moves)
-    if move is :ask { expect text_of(tab, "#remark") == hint_sentence(game) }
+    if move is :ask(_) {
+      expect text_of(tab, "#remark") == reply_to_asking(game, closed)
+    }
+
+    expect_hint_button(tab, game, chosen)
     expect_saved(tab, id, game)
 
     if rng.chance(0.15) {
@@ -157,6 +162,33 @@ fn expect_trails(tab: BrowserTab, game: Game, chosen: Int?) {
   expect tab.count(css(".footprints li")) == footprints
   expect tab.count(css(".choice.dry, .alert.danger"))
     == listed.count(place => place != journey.at and not journey.would_find_water(place))
+}
+
+// Returns the waterhole that was asked about, if it's next to the herd and there's no way by it.
+fn closed_trail(game: Game, move: Move) -> Int? {
+  :ask(some(place)) = move else return none
+  journey = game.journey
+  is_near = journey.land.terrain.neighbors(journey.at).has(place)
+  if is_near and journey.way_by(place) is none { place } else { none }
+}
+
+fn reply_to_asking(game: Game, closed: Int?) -> Text {
+  place = closed else return hint_sentence(game)
+  reply = "I know no way to the river in time by “{shown_name(game, place)}”."
+  if game.hint is none { reply } else { "{reply} {hint_sentence(game)}" }
+}
+
+fn expect_hint_button(tab: BrowserTab, game: Game, chosen: Int?) {
+  journey = game.journey
+  if journey.stage() != :walking or journey.way_on() is none { return }
+  is_other_trail = chosen is some(place)
+    and journey.land.terrain.neighbors(journey.at).has(place)
+    and game.hint?.next_crossing().to != place
+  expect text_of(tab, "#hint") == match (game.hint?.depth, is_other_trail) {
+    (none, _) | (_, true) => "Hint: which way?"
+    (some(:direction), _) => "Hint: a riddle"
+    else => "Hint: the word"
+  }
 }
 
 fn hint_sentence(game: Game) -> Text {
