@@ -210,7 +210,8 @@ test "asking about a pool that will be dry leaves the showing hint as it was" {
   ask_for_riddle(tab, farms)
   (riddle, trail) = (text_of(tab, "#remark"), hinted_trail(tab))
   guess(tab, money, "money")
-  expect ask(tab, "which way?") == "I know no way to the river in time by “Money”. {riddle}"
+  expect ask(tab, "which way?")
+    == "I know no way to the river in time by “Money”. My hint for the other trail still stands: {riddle}"
   expect hinted_trail(tab) == trail
   tab.reload()
   expect text_of(tab, "#remark") == riddle and text_of(tab, "#hint") == "Hint: the word"

@@ -175,7 +175,8 @@ fn closed_trail(game: Game, move: Move) -> Int? {
 fn reply_to_asking(game: Game, closed: Int?) -> Text {
   place = closed else return hint_sentence(game)
   reply = "I know no way to the river in time by “{shown_name(game, place)}”."
-  if game.hint is none { reply } else { "{reply} {hint_sentence(game)}" }
+  if game.hint is none { return reply }
+  "{reply} My hint for the other trail still stands: {hint_sentence(game)}"
 }
 
 fn expect_hint_button(tab: BrowserTab, game: Game, chosen: Int?) {

@@ -43,15 +43,14 @@ pub fn remark(game: Game) -> Text {
 }
 
 pub fn right_guess(game: Game, place: Int) -> Text {
-  above_hint(game, "{place_name(game, place)}, of course! It all comes back to me.")
+  cheer = "{place_name(game, place)}, of course! It all comes back to me."
+  if game.hint is some(hint) { "{cheer}\n{advice(game, hint)}" } else { cheer }
 }
 
 pub fn no_way_by(game: Game, place: Int) -> Text {
-  above_hint(game, "I know no way to the river in time by “{place_name(game, place)}”.")
-}
-
-fn above_hint(game: Game, reply: Str) -> Text {
-  if game.hint is some(hint) { "{reply}\n{advice(game, hint)}" } else { reply }
+  reply = "I know no way to the river in time by “{place_name(game, place)}”."
+  hint = game.hint else return reply
+  "{reply} My hint for the other trail still stands:\n{advice(game, hint)}"
 }
 
 fn situation(game: Game) -> Text {
