@@ -24,8 +24,8 @@ pub fn Hint.word_given(self) -> Text? {
 // The hint is about the trail to `to`, or else the quickest route. Returns none if the herd has
 // arrived, or has no way on by that trail.
 fn hint_for(journey: Journey, to: Int?, depth: HintDepth) -> Hint? {
-  place = to else try journey.way_on()?.route.first()?.to
-  Hint { plan: try journey.way_by(place), depth }
+  plan = try if to is some(place) { journey.way_by(place) } else { journey.way_on() }
+  if plan.route.is_empty() { none } else { Hint { plan, depth } }
 }
 
 // `named` has the places whose subjects are shown.
@@ -51,7 +51,9 @@ pub type Game {
       )
   }
   // A hint can be worked out again from its trail and depth, so that's all that a bookmark keeps.
-  claim if @hint is some(hint) { @journey.way_by(hint.next_crossing().to) == hint.plan }
+  claim if @hint is some(hint) and @journey.way_by(hint.next_crossing().to) returns way {
+    way == hint.plan
+  }
   // No hint is free.
   claim @hint is none or @was_helped
 

@@ -6,7 +6,10 @@ import ./seasons { LandId, Season, land_count }
 import ./subjects { Subject }
 
 pub type Move =
-  cross(to: Int, typed: Text) | guess(place: Int, typed: Text) | ask(picked: Int?) | start_over
+  | cross(to: Int, typed: Text)
+  | guess(place: Int, typed: Text)
+  | ask(picked: Int?)
+  | start_over
 
 pub fn draw_land(edit rng: Rng) -> LandId {
   LandId { season: one_of(edit rng, Season.all), number: rng.between(1, land_count) }

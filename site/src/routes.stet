@@ -54,6 +54,15 @@ pub fn quickest(terrain: Terrain, at: Int, day: Int, spent: [Text]) -> Plan? {
     }
   }
 
+  // Asking about the trail that it begins with gives the same route.
+  claim if result is some(plan) and not plan.route.is_empty() {
+    quickest_by(terrain, at, day, spent, plan.route[0].to) == plan
+  }
+
+  claim if result is some(plan) and not plan.route.is_empty() {
+    is_best_on_its_trail(terrain, at, day, spent, plan)
+  }
+
   for arrival in day..=max(day, latest_arrival) {
     if search(terrain, at, day, spent, arrival) is some(route) { return Plan { route, arrival } }
   }
@@ -96,6 +105,7 @@ pub fn quickest_by(terrain: Terrain, at: Int, day: Int, spent: [Text], to: Int) 
     heads_for(plan.route, to)
       and is_open(terrain, at, day, spent, plan.route, plan.arrival)
       and is_best_on_its_trail(terrain, at, day, spent, plan)
+      and search_by(terrain, at, day, spent, to, plan.arrival) == plan.route
   }
 
   claim every route: List<Crossing> {
@@ -129,6 +139,19 @@ fn search(terrain: Terrain, at: Int, day: Int, spent: [Text], deadline: Int) -> 
   claim if result is some(route) { is_open(terrain, at, day, spent, route, deadline) }
   claim if result is none {
     every route: List<Crossing> { not is_open(terrain, at, day, spent, route, deadline) }
+  }
+
+  claim if result is some(route) and not route.is_empty() {
+    search_by(terrain, at, day, spent, route[0].to, deadline) == route
+  }
+
+  claim every route: List<Crossing> {
+    if result is some(found)
+        and not found.is_empty()
+        and is_open(terrain, at, day, spent, route, deadline)
+        and heads_for(route, found[0].to) {
+      found[0].word <= route[0].word
+    }
   }
 
   if day > deadline or not terrain.has_water(at, day) { return none }
