@@ -14,11 +14,11 @@ been tried in Chromium.
 
 ## An open question
 
-**What should a hint say about a picked trail that can't reach the river in time?** Its pool may be
-dry, a dead end, or out of unspent words, and the brief says that a hint points along a route that's
-still open. For now she says "I know no way to the river in time by “Houses”." That isn't counted as
-a hint: it costs no star, gives no word and isn't saved. The waterhole stays picked, and a hint that
-was showing stays too, below her reply.
+**What should a hint say about a picked trail that can't reach the river in time?** It may lead to a
+dry pool or a dead end, or have no word left, and the brief says that a hint points along a route
+that's still open. For now she says "I know no way to the river in time by “Houses”." That isn't
+counted as a hint: it costs no star, gives no word and isn't saved. The waterhole stays picked, and
+a hint that was showing stays too, below her reply.
 
 ## How to play
 
@@ -91,7 +91,8 @@ trust, since it has to outlast its journey.
 
 With all 1,500 lands played, Chromium on a four-core machine opened the page in under 0.5 s, opened
 "Choose a land" in about 0.2 s, and made a move in under 0.1 s. With the processor slowed four
-times, the first two took 0.7 to 1.3 s.
+times, the first two took 0.7 to 1.3 s. In the great drought, with a hint showing in every land, a
+first visit at full speed took about 0.9 s, "Choose a land" about 0.5 s, and a hint about 0.1 s.
 
 ## How a guess is judged
 
@@ -148,8 +149,15 @@ The owner has settled the first five, and what "The record" says of "A new best!
 - An open route really can be walked. Each of its crossings is accepted, and it ends at the river.
 - The search finds the quickest open route, and says that there's none only when that's so. No
   journey can beat its land's best time, however it wanders.
-- A hint's route is open from where the herd is now, on this day, with the words that are left, and
-  none is quicker. If any route is open, asking gives a hint. It takes no days.
+- A hint's route is open from where the herd is now, on this day, with the words that are left.
+  None by the same trail is quicker, or as quick on a first word that's earlier in the alphabet.
+- With a waterhole next to the herd picked, asking gives a hint exactly when a route by that trail
+  is open, and it's about that trail. Otherwise it goes on with the showing hint, or else points
+  along a quickest route, if any is open. That the page passes on what's picked is only tested.
+- On the same trail, a hint goes a step further about the same word, or stays at the answer. On
+  another it begins at the first step. That the button's label names that step is only tested.
+- Asking never moves the herd, takes a day or names a place. If she has no hint to give, it changes
+  nothing in the game.
 - The crossing that a hint names is on a listed, unspent word, finds water, and leaves a way to the
   river by the day that was promised.
 - The first star is earned exactly at the river. The second also needs that no route from the start
@@ -167,10 +175,10 @@ The owner has settled the first five, and what "The record" says of "A new best!
 **Hidden subjects** (secrecy.stet)
 
 - A place's name, its water, its outlook, the remark after a crossing or a right guess, a hint's
-  sentence and a refusal all read the same whatever the hidden subjects are, apart from these clues:
-  the samples, whether there's still a way to the river, what a hint tells, and whether a refused
-  word or its singular is listed at the far waterhole. What the views draw around those sentences is
-  only tested.
+  sentence, her "no way" and a refusal all read the same whatever the hidden subjects are, apart
+  from these clues: the samples, whether there's still a way to the river, at all or by a trail that
+  you ask about, what a hint tells, and whether a refused word or its singular is listed at the far
+  waterhole. What the views draw around those sentences is only tested.
 - The first hint tells no more than the next waterhole and the day of arrival. The riddle tells no
   more than that waterhole and its word's two meanings, first letter and length. The last hint tells
   no more than that waterhole and the word.
@@ -202,15 +210,15 @@ experimental model of a page.
 - Judging a guess, on phrases drawn at random around known subjects, and the reply to a wrong one.
 - That making a land comes to an end. A test makes all 1,500, and walks each to the river.
 - That the lands stay the same. A digest pins the subjects, drying and trails of all 1,500.
-- That a game comes back from its saved text, on drawn games in drawn lands. An older save and
+- That a game comes back from its saved text, on drawn games in drawn lands. Older saves and
   damaged saves are tried on the page, and so are drawn games that move between two tabs.
 - Storing the record (saves.stet): old saves, damage to each part, full storage, and tabs that have
   slept or missed a save. Drawn games across three lands and two tabs have to match a plain model.
 - The seasons' totals and the "under way" mark. One test opens the page with all 1,500 lands in the
   record, but the times above were measured by hand.
-- All that the page draws and says, and the order of the three hints. Besides fixed journeys, 24
-  drawn games in drawn lands are played on the page, with reloads. After each move, the map, the
-  panel and the save have to match the game, and no hidden subject's title or picture may show.
+- All that the page draws and says. Besides fixed journeys, 24 drawn games in drawn lands are played
+  on the page, with reloads and hints for picked trails. After each move, the map, the panel and the
+  save have to match the game, and no hidden subject's title or picture may show.
 - That no word in a riddle's meanings is a right guess for either end of its trail.
 
 Nothing checks that the table's meanings are good English.
