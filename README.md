@@ -48,7 +48,8 @@ collects every word that you've crossed on under "Her memory".
   trail replaces it and begins at the first step, even if you'd asked about that trail before. The
   button says which step comes next.
 - **Every hint costs the same,** and its word counts as given, even once it has been replaced.
-- **A save from before a hint had its own trail** opens with its hint along the quickest route.
+- **A save from before a hint had its own trail** opens with its hint along the quickest route. A
+  tab that still runs that older page reads every hint in that way, until it's reloaded.
 
 These must always hold:
 
