@@ -132,76 +132,85 @@ The owner has settled the first five, and what "The record" says of "A new best!
 
 ## What's proved
 
+The proofs are about the game's rules, and the record that one tab holds. **The page around them is
+only tested:** that it passes on the right waterhole, land and given words, shows the warnings,
+hints and button labels that the rules call for, and saves every move and reads it back.
+
 **Crossings** (game.stet, journey.stet)
 
 - While the herd is walking, a crossing along a trail is accepted exactly when its word is listed
   under both subjects and isn't spent. It takes the trail's days. A refused crossing changes nothing
   in the game, and no journey has the same word twice.
-- A crossing strands the herd exactly when the check behind the page's warning said that it would.
-  That the page shows the warning is only tested.
-- The page only asks her to remember a word after a crossing on it has been accepted (app.stet).
-  That it always asks, and what's then stored, are only tested.
+- The forecast of water behind the page's warning is always right. A crossing strands the herd
+  exactly when the pool was forecast to be dry.
+- Only a word that the herd has crossed on is added to "Her memory" (app.stet). That every such word
+  is added is only tested.
 
-**Routes, hints and stars** (routes.stet, land.stet, journey.stet, game.stet)
+**Routes** (routes.stet, land.stet, journey.stet)
 
-- Every land has an open route from the start: one that keeps to the trails, finds water at each
-  stop, and has a different, listed word for each crossing. This is checked each time that a land is
-  made, and one that fails is drawn again.
-- An open route really can be walked. Each of its crossings is accepted, and it ends at the river.
-- The search finds the quickest open route, and says that there's none only when that's so. No
-  journey can beat its land's best time, however it wanders.
-- A hint's route is open from where the herd is now, on this day, with the words that are left.
-  None by the same trail is quicker, or as quick on a first word that's earlier in the alphabet.
-- With a waterhole next to the herd picked, asking gives a hint exactly when a route by that trail
-  is open, and it's about that trail. Otherwise it goes on with the showing hint, or else points
-  along a quickest route, if any is open. That the page passes on what's picked is only tested.
-- On the same trail, a hint goes a step further about the same word, or stays at the answer. On
-  another it begins at the first step. That the button's label names that step is only tested.
+A route is *open* if it keeps to the trails, finds water at each stop, has a different, listed,
+unspent word for each crossing, and ends at the river.
+
+- Every land has an open route from the start. This is checked each time that a land is made, and
+  one that fails is drawn again.
+- An open route really can be walked: each of its crossings is accepted.
+- She finds the quickest open route, and finds none only when there's none. No journey reaches the
+  river sooner than the land's quickest route, however it wanders.
+
+**Hints and stars** (game.stet)
+
+- A hint's route is open from where the herd is now, on this day, with the words that are left. So
+  its word is accepted, finds water, and leaves a way to the river by the day that was promised.
+- No route by the same trail is quicker than a hint's. Of the words that get there as soon, the
+  hint's is first in the alphabet.
+- With a waterhole next to the herd picked, asking gives a hint about that trail, exactly when a
+  route by it is open.
+- With nothing picked, or a distant waterhole, asking goes on with the showing hint. If none is
+  showing, she points along a quickest route, as long as any is open.
+- Asking about the same trail goes a step further about the same word, or stays at the answer.
+  Asking about another begins at the first step.
 - Asking never moves the herd, takes a day or names a place. If she has no hint to give, it changes
   nothing in the game.
-- The crossing that a hint names is on a listed, unspent word, finds water, and leaves a way to the
-  river by the day that was promised.
-- The first star is earned exactly at the river. The second also needs that no route from the start
-  is quicker. The third needs no hint since the herd last set out, and no crossing on a word among
-  the given ones. That the arrival is passed its own land's given words is only tested.
+- The first star is earned exactly at the river. The second also takes a quickest route. The third
+  takes a journey that had no hint, and crossed on none of the given words.
 
 **Named places** (game.stet, subjects.stet)
 
 - A new game names just the start, its neighbors and the river. An accepted crossing adds just the
   place reached. A refused crossing, a hint and starting over leave the named places as they were.
 - A guess uncovers its waterhole exactly when it's judged right for that waterhole's subject, and
-  changes nothing else. That the judging follows the rule above is only tested.
+  changes nothing else. That it's judged as "How a guess is judged" says is only tested.
 - No guess is right for more than three subjects.
 
 **Hidden subjects** (secrecy.stet)
 
-- A place's name, its water, its outlook, the remark after a crossing or a right guess, a hint's
-  sentence, her "no way" and a refusal all read the same whatever the hidden subjects are, apart
-  from these clues: the samples, whether there's still a way to the river, at all or by a trail that
-  you ask about, what a hint tells, and whether a refused word or its singular is listed at the far
-  waterhole. What the views draw around those sentences is only tested.
-- The first hint tells no more than the next waterhole and the day of arrival. The riddle tells no
-  more than that waterhole and its word's two meanings, first letter and length. The last hint tells
-  no more than that waterhole and the word.
+- The labels on a place, her remarks and hints, and the refusal of a word tell you nothing about a
+  hidden subject, apart from these clues:
+  - its sample words;
+  - whether there's still a way to the river, at all or by a trail that you ask about;
+  - whether a refused word, or its singular, is listed at the far waterhole;
+  - from the first hint, the next waterhole and the day of arrival;
+  - from the riddle, that waterhole and its word's two meanings, first letter and length;
+  - from the last hint, that waterhole and the word.
+- That a riddle's meanings don't name the subject is only tested.
 
 **The record** (record.stet, bookmark.stet)
 
-- No change to the record makes a land's best worse, or takes back a given word.
-- Noting a game sets a new best exactly when it's at the river, and there's no best yet or it has
-  more stars, or as many in fewer days. The best is then that game's own stars and days. Taking in a
-  stored best keeps the better of the two whole.
-- Noting a game makes the word of its riddle or answer given, and no other. A game that crossed on a
-  given word is never put down as three stars.
-- Noting a game, or taking in what's stored for a land, changes no other land.
-- Any game, resumed from the record in the same land, has the same journey, the same named places,
-  the same hint and the same help taken.
-- "Next land" picks the land that the rule above says.
+- A land's best never gets worse. A journey replaces it exactly when it's at the river, and there's
+  no best yet or it has more stars, or as many in fewer days.
+- A best's stars and days stay together. When another tab has a different best, the better is kept.
+- The word of a riddle or an answer becomes given, and stays given. Playing makes no other word
+  given, and a journey that crossed on a given word never sets a best of three stars.
+- A move in one land, or another tab's save for it, changes no other land.
+- A game that's put aside comes back with the same journey, named places, hint and help taken, as
+  long as its land is made the same again.
+- "Next land" picks the land that "The record" above says.
 
-These are about the record that a tab holds. That the page notes every move under the right land,
-stores the record, reads it back and makes the same land again is only tested.
+These rules outlast a reload only if the save does. A given word that the browser wouldn't save, or
+whose save is damaged, is forgotten at the next reload, and can then earn the third star.
 
-The proofs cover calls that return. They share with the code the small functions that look up a word
-and a place's subject, and that tidy what's typed. The claim on her memory also trusts Stet's
+The proofs don't say that a call ever ends. They take on trust the small functions that look up a
+word and a place's subject, and that tidy what's typed. The claim on her memory also trusts Stet's
 experimental model of a page.
 
 ## What's only tested
@@ -213,8 +222,9 @@ experimental model of a page.
 - That the lands stay the same. A digest pins the subjects, drying and trails of all 1,500.
 - That a game comes back from its saved text, on drawn games in drawn lands. Older saves and
   damaged saves are tried on the page, and so are drawn games that move between two tabs.
-- Storing the record (saves.stet): old saves, damage to each part, full storage, and tabs that have
-  slept or missed a save. Drawn games across three lands and two tabs have to match a plain model.
+- Storing the record (saves.stet): old saves, a damaged journey or best, full storage, and tabs that
+  have slept or missed a save. Drawn games across three lands and two tabs have to match a plain
+  model.
 - The seasons' totals and the "under way" mark. One test opens the page with all 1,500 lands in the
   record, but the times above were measured by hand.
 - All that the page draws and says. Besides fixed journeys, 24 drawn games in drawn lands are played
