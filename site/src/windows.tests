@@ -1,7 +1,14 @@
 // Asks for hints in small windows, where the hint button and her reply don't fit together. A click
 // scrolls to its button, as a player would.
+import random
 import test_tabs { BrowserTab, css, open_blank_tab }
-import ./player { army, dogs, farms, houses, luggage, pick, river, ships, text_of, walk }
+import ./game { Game }
+import ./generator { generate }
+import ./moves { draw_land, draw_move, make_move }
+import ./player {
+  army, dogs, farms, go_to, houses, luggage, make_move_on_page, money, pick, river, ships, text_of,
+  walk,
+}
 
 with test_tabs
 
@@ -12,12 +19,21 @@ fn open_window(width: Int, height: Int) -> BrowserTab {
   tab
 }
 
+// All of her reply shows if there's room for it. If there isn't, its beginning fills the room.
+// Returns whether there was room.
+fn expect_reply_in_view(tab: BrowserTab, height: Int) -> Bool {
+  reply = tab.bounding_box(css("#remark"))
+  (top, bottom) = (max(tab.bounding_box(css("aside")).y, 0.0), F64(height))
+  expect reply.y >= top and tab.is_focused(css("#word"))
+  fits = reply.height <= bottom - top
+  expect if fits { reply.y + reply.height <= bottom } else { reply.y < top + 1.0 }
+  fits
+}
+
 // Presses the hint button, and returns what she then says, all of which has to be in view.
 fn ask(tab: BrowserTab, height: Int) -> Text {
   tab.click(css("#hint"))
-  (reply, panel) = (tab.bounding_box(css("#remark")), tab.bounding_box(css("aside")))
-  expect reply.y >= max(panel.y, 0.0)
-  expect reply.y + reply.height <= F64(height)
+  expect expect_reply_in_view(tab, height)
   text_of(tab, "#remark")
 }
 
@@ -57,4 +73,40 @@ test "her answer that there's no way is in view too, and costs no star" {
   }
 
   expect text_of(tab, ".earned") == "Reached the river | Without a hint"
+}
+
+// The panel scrolls by itself from a width of 821, and with the page below that. The last two
+// windows are too short for this reply in any font.
+test "her longest kind of reply shows from its beginning, whether or not it fits" {
+  set_time_limit(2m)
+  (width, height, fits) =
+    each((320, 320, true), (821, 340, true), (320, 150, false), (821, 200, false))
+  tab = open_window(width, height)
+  walk(tab, luggage, "trunk")
+  walk(tab, ships, "hold")
+  pick(tab, farms)
+  for _ in 0..2 { tab.click(css("#hint")) }
+  pick(tab, money)
+  for _ in 0..2 {
+    tab.click(css("#hint"))
+    expect expect_reply_in_view(tab, height) == fits
+  }
+}
+
+test "every reply to the hint button is in view, in a drawn game in drawn windows" {
+  set_time_limit(5m)
+  var rng = random.new(each(0..6))
+  id = draw_land(edit rng)
+  var game = Game(generate(id))
+  tab = open_window(1280, 800)
+  go_to(tab, id.number, season: id.season)
+
+  for _ in 0..30 {
+    move = draw_move(game, edit rng)
+    make_move(edit game, move)
+    height = rng.between(320, if rng.chance(0.7) { 400 } else { 900 })
+    tab.resize(rng.between(320, 1400), height)
+    make_move_on_page(tab, move)
+    if move is :ask(_) { _ = expect_reply_in_view(tab, height) }
+  }
 }
