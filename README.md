@@ -53,6 +53,8 @@ collects every word that you've crossed on under "Her memory".
 
 These must always hold:
 
+- Whenever you ask for a hint, you see her reply, in any window from 320 by 320 up. If it can't all
+  fit, you see its beginning. The word field has the focus, even if it's then out of view.
 - Asking for a hint never moves the herd, takes a day or names a place.
 - A showing hint is the same after a reload, after a visit to another land, and in another tab.
 
@@ -230,6 +232,8 @@ experimental model of a page.
 - All that the page draws and says. Besides fixed journeys, 24 drawn games in drawn lands are played
   on the page, with reloads and hints for picked trails. After each move, the map, the panel and the
   save have to match the game, and no hidden subject's title or picture may show.
+- That her reply to the hint button is in view, in Chromium, on drawn games in windows of drawn
+  sizes. No test has a phone's on-screen keyboard.
 - That no word in a riddle's meanings is a right guess for either end of its trail.
 
 Nothing checks that the table's meanings are good English.

@@ -24,6 +24,9 @@ aside {
   font: italic 1.08rem/1.35 var(--font-heading);
 }
 
+/* A scroll is rounded to a whole pixel, which mustn't cut off an edge. */
+#portrait, #remark { scroll-margin-block: 0.5px }
+
 @media (max-width: 820px) {
   aside { gap: 0.8rem; padding: 0.8rem; box-shadow: none }
   .matriarch { grid-template-columns: 3.2rem 1fr }

@@ -31,7 +31,7 @@ pub view Panel() {
 
 view Matriarch() {
   <div class="matriarch">
-    <div>
+    <div id="portrait">
       <svg viewBox="-14 -86 84 84" role="img" aria-label="The Matriarch">
         <Elephant x={0} size={1.0}/>
       </svg>
@@ -86,6 +86,10 @@ view HintButton() {
   fn ask() {
     play.ask_for_hint()
     Window.focus("word")
+
+    // Her portrait is level with the reply's first line, which comes first if it can't all fit.
+    Window.scroll_into_view("remark")
+    Window.scroll_into_view("portrait")
   }
 
   <button id="hint" on.click={ask()}>
