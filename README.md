@@ -12,14 +12,6 @@ been tried in Chromium.
     stet prove          # proves the claims
     stet release        # writes the site to site/dist
 
-## An open question
-
-**What should a hint say about a picked trail that can't reach the river in time?** It may lead to a
-dry pool or a dead end, or have no word left, and the brief says that a hint points along a route
-that's still open. For now she says "I know no way to the river in time by “Houses”." That isn't
-counted as a hint: it costs no star, gives no word and isn't saved. The waterhole stays picked, and
-a hint that was showing stays too, below her reply.
-
 ## How to play
 
 - **Pick a waterhole and type a word.** The number on a trail is how many days it takes. A pool with
@@ -42,6 +34,9 @@ collects every word that you've crossed on under "Her memory".
   the soonest day on which the herd can reach the river that way, even if another trail is quicker.
   The riddle and the answer are for one word that gets it there by that day, the first in the
   alphabet if several do.
+- **If the picked trail can't reach the river in time,** she says "I know no way to the river in
+  time by “Houses”." That isn't a hint: it costs no star, gives no word and isn't saved. The
+  waterhole stays picked, and a hint that was showing stays too, below her reply.
 - **With nothing picked, or a distant waterhole,** asking goes on with the showing hint. If none is
   showing, she points along the quickest route. Either way, the hint's waterhole is then picked.
 - **One hint shows at a time,** and picking a waterhole doesn't change it. Asking about a different
