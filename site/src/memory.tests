@@ -3,6 +3,12 @@ import ./player { dogs, luggage, text_of, walk }
 
 with test_tabs
 
+test "her memory begins empty, and counts only the words that can be crossed on" {
+  tab = open_tab("/")
+  tab.click("Her memory")
+  expect text_of(tab, "#tally") == "You’ve found 0 of her 532 words."
+}
+
 test "a refused word isn't remembered" {
   tab = open_tab("/")
   walk(tab, luggage, "bark")
