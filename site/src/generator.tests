@@ -62,3 +62,36 @@ test "every land can be made, and walked to the river" {
     expect journey.stage() == :arrived and journey.day == land.best.arrival
   }
 }
+
+// Her memory counts every word in the table, so one that's on no trail could never be found.
+test "a herd can cross to water on every word in the table, in some land" {
+  set_time_limit(5m)
+  var uncrossed = Set.of(lexicon.entries.map(entry => entry.word))
+  for number in 1..=land_count {
+    for season in Season.all {
+      cross_every_trail(Journey(generate(LandId { season, number })), edit uncrossed)
+      if uncrossed.is_empty() { return }
+    }
+  }
+
+  expect uncrossed.keys() == []
+}
+
+// Walks on in every way that finds water at a new place, and strikes out each word that's accepted.
+fn cross_every_trail(journey: Journey, edit uncrossed: Set<Text>) {
+  if journey.stage() != :walking { return }
+  terrain = journey.land.terrain
+  for to in terrain.neighbors(journey.at) {
+    if journey.stops.has(to) or not journey.would_find_water(to) { continue }
+    var onward: Journey? = none
+    for word in shared_words(terrain.subject(journey.at), terrain.subject(to)) {
+      if onward is not none and not uncrossed.has(word) { continue }
+      var tried = copy journey
+      tried.cross(to, word) catch _ { continue }
+      _ = uncrossed.swap_remove(word)
+      onward = tried
+    }
+
+    if onward is some(next) { cross_every_trail(next, edit uncrossed) }
+  }
+}
