@@ -25,8 +25,7 @@ been tried in Chromium.
   The third needs no hint since the herd set out, and no crossing on a word that she gave you.
   Starting over gives back your words, and named places stay named.
 
-There are 533 words in 30 subjects, and 500 numbered lands in each of three seasons. The browser
-collects every word that you've crossed on under "Her memory".
+There are 532 words in 30 subjects, and 500 numbered lands in each of three seasons.
 
 ## Hints
 
@@ -91,6 +90,14 @@ With all 1,500 lands played, Chromium on a four-core machine opened the page in 
 "Choose a land" in about 0.2 s, and made a move in under 0.1 s. With the processor slowed four
 times, the first two took 0.7 to 1.3 s. In the great drought, with a hint showing in every land, a
 first visit at full speed took about 0.9 s, "Choose a land" about 0.5 s, and a hint about 0.1 s.
+
+## Her memory
+
+The browser collects every word that you've crossed on under "Her memory".
+
+This must always hold:
+
+- Every word that her memory counts can be crossed on in some land.
 
 ## How a guess is judged
 
@@ -216,6 +223,7 @@ experimental model of a page.
 - The nudge for a plural, on every word in the table.
 - Judging a guess, on phrases drawn at random around known subjects, and the reply to a wrong one.
 - That making a land comes to an end. A test makes all 1,500, and walks each to the river.
+- That every word in the table takes a herd to water in at least one of those lands.
 - That the lands stay the same. A digest pins the subjects, drying and trails of all 1,500.
 - That a game comes back from its saved text, on drawn games in drawn lands. Older saves and
   damaged saves are tried on the page, and so are drawn games that move between two tabs.
@@ -247,9 +255,10 @@ It's all in site/src.
 | The rest of the page | app, panel, crossing, guessing, ending, journal, atlas, tiles, memory |
 
 To add a word, add a line to meanings.txt, in alphabetical order. Its meanings mustn't use the word,
-or any name of its subjects. Lands are made from the table, so a new word can change them. The
-digests in generator.tests then fail, and should only be replaced if that's meant, since a saved
-journey that no longer fits its land starts afresh.
+or any name of its subjects, and some land has to have a trail between two of those subjects. Lands
+are made from the table, so a new word can change them. The digests in generator.tests then fail,
+and should only be replaced if that's meant, since a saved journey that no longer fits its land
+starts afresh.
 
 The page uses Stet's look, icons, dialog and extra/zoomable. It leaves combobox, since suggestions
 would give the answers away, and toasts, since a reply should stay by its field while you think. It

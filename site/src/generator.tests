@@ -70,8 +70,9 @@ test "a herd can cross to water on every word in the table, in some land" {
   for number in 1..=land_count {
     for season in Season.all {
       cross_every_trail(Journey(generate(LandId { season, number })), edit uncrossed)
-      if uncrossed.is_empty() { return }
     }
+
+    if uncrossed.is_empty() { break }
   }
 
   expect uncrossed.keys() == []

@@ -269,7 +269,6 @@ mine | army: a buried bomb | computers: to earn bitcoin | ships: a floating bomb
 minor | music: the sad kind of key | law: someone under age | space: the lesser Ursa | sports: a lower league
 mint | money: where coins are made | cooking: a cool herb | mail: unused, to a stamp collector
 mode | math: the commonest value | music: Dorian, for one | clothes: the latest style | computers: a setting such as dark or safe
-monarch | royalty: one who wears the crown | insects: an orange butterfly
 mouse | computers: it moves the pointer | farms: a small thief in the granary | houses: it lives behind the baseboard
 mouth | rivers: where it meets the sea | body: it holds the teeth | sports: the front of a goal
 mule | farms: a donkey's foal by a mare | clothes: a backless shoe | law: a smuggler's courier

@@ -13,7 +13,7 @@ test "a refused word isn't remembered" {
   tab = open_tab("/")
   walk(tab, luggage, "bark")
   tab.click("Her memory")
-  expect text_of(tab, "#tally") == "You’ve found 0 of her 533 words."
+  expect text_of(tab, "#tally") == "You’ve found 0 of her 532 words."
 }
 
 test "words from two tabs are all kept, once each, with every meaning" {
@@ -25,7 +25,7 @@ test "words from two tabs are all kept, once each, with every meaning" {
   walk(first, luggage, "TRUNK")
   first.reload()
   first.click("Her memory")
-  expect text_of(first, "#tally") == "You’ve found 2 of her 533 words."
+  expect text_of(first, "#tally") == "You’ve found 2 of her 532 words."
   expect text_of(first, "dialog h3") == "BARK | TRUNK"
   expect text_of(first, "article:first-of-type p")
     == "Trees: a rough outer coat | Dogs: a sharp, loud cry | Ships: a craft with three masts"
