@@ -1,5 +1,5 @@
 import test_tabs { BrowserTab, css, open_tab }
-import ./player { farms, guess, houses, luggage, money, pick, ships, text_of, walk }
+import ./player { farms, guess, houses, luggage, money, pick, ships, text_of, trees, walk }
 
 with test_tabs
 
@@ -21,6 +21,17 @@ test "naming a neighbor shows how its words begin" {
   guess(tab, ships, "ship")
   expect text_of(tab, ".footprints li") == "C _ _ _ _ | C _ _ _ _ _ _ | H _ _ _ | H _ _ _"
   expect tab.is_focused("A word that belongs to both")
+}
+
+test "a right guess keeps her warning that there's no way on, and adds none if there is a way" {
+  cheer = "Farms, of course! It all comes back to me."
+  warning = "BOX brought us to water, but I know no way from here to the river in time."
+  is_cut_off = each(true, false)
+  tab = open_tab("/")
+  walk(tab, luggage, "trunk")
+  if is_cut_off { walk(tab, trees, "box") }
+  guess(tab, farms, "farm")
+  expect text_of(tab, "#remark") == if is_cut_off { "{cheer} {warning}" } else { cheer }
 }
 
 test "a right guess names its own waterhole alone, however it's phrased, and takes no days" {
