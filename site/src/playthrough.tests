@@ -137,8 +137,19 @@ fn expect_panel(tab: BrowserTab, game: Game, given: [Text]) {
   expect text_of(tab, ".earned") == game.stars(given).map(star => star.title).join(" | ")
   expect (tab.count(css("#hint")) == 1)
     == (journey.stage() == :walking and journey.way_on() is not none)
+  expect_warning(tab, game)
   expect tab.count(css(".trail.hinted")) == if game.hint is none { 0 } else { 1 }
   if game.hint is some(hint) { expect_hint(tab, game, hint.next_crossing().to) }
+}
+
+// For just as long as a walking herd has no way on, she says so, whatever else the player does.
+fn expect_warning(tab: BrowserTab, game: Game) {
+  journey = game.journey
+  word = journey.spent.last() else ""
+  warning =
+    "{word.upper_ascii()} brought us to water, but I know no way from here to the river in time."
+  expect text_of(tab, "#remark").ends_with(warning)
+    == (journey.stage() == :walking and journey.way_on() is none)
 }
 
 // The panel lists every trail from here, or else the two ends of the chosen one.

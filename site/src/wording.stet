@@ -43,6 +43,11 @@ pub fn remark(game: Game) -> Text {
 }
 
 pub fn right_guess(game: Game, place: Int) -> Text {
+  // Her cheer never takes the place of a hint, or of the news that there's no way on.
+  claim if game.hint is not none or game.journey.way_on() is none {
+    result.ends_with("\n{remark(game)}")
+  }
+
   cheer = "{place_name(game, place)}, of course! It all comes back to me."
   if game.hint is some(hint) { "{cheer}\n{advice(game, hint)}" } else { cheer }
 }
