@@ -18,7 +18,8 @@ been tried in Chromium.
   "2 days left" still has water after a walk of 2 days. Only walking takes time, so a wrong word
   costs nothing.
 - **Guess a distant waterhole's subject** from its three sample words. When the herd is next to it,
-  you'll then see the first letter and the length of each word that leads there.
+  you'll then see the first letter and the length of each word that leads there. If a hint is
+  showing, or she knows no way to the river, she says that again on the line after her cheer.
 - **Ask for a hint** to get the way, then a riddle, and then the word. It's about the trail that
   you've picked, and stays until the herd walks, you start over, or she gives you another.
 - **Earn three stars:** for reaching the river, for the quickest route, and for needing no help.
@@ -178,13 +179,15 @@ unspent word for each crossing, and ends at the river.
 - The first star is earned exactly at the river. The second also takes a quickest route. The third
   takes a journey that had no hint, and crossed on none of the given words.
 
-**Named places** (game.stet, subjects.stet)
+**Named places** (game.stet, subjects.stet, wording.stet)
 
 - A new game names just the start, its neighbors and the river. An accepted crossing adds just the
   place reached. A refused crossing, a hint and starting over leave the named places as they were.
 - A guess uncovers its waterhole exactly when it's judged right for that waterhole's subject, and
   changes nothing else. That it's judged as "How a guess is judged" says is only tested.
 - No guess is right for more than three subjects.
+- With a hint showing or no route open, her reply to a right guess ends with her usual remark, on a
+  new line. That this remark is the hint or the warning is only tested.
 
 **Hidden subjects** (secrecy.stet)
 

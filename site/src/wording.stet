@@ -49,7 +49,8 @@ pub fn right_guess(game: Game, place: Int) -> Text {
   }
 
   cheer = "{place_name(game, place)}, of course! It all comes back to me."
-  if game.hint is some(hint) { "{cheer}\n{advice(game, hint)}" } else { cheer }
+  if game.hint is none and game.journey.way_on() is not none { return cheer }
+  "{cheer}\n{remark(game)}"
 }
 
 pub fn no_way_by(game: Game, place: Int) -> Text {
