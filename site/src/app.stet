@@ -6,11 +6,15 @@ import ./map { LandMap }
 import ./memory { WordBook }
 import ./panel { Panel }
 import ./play
+import ./saves { Saves }
 
 // Whichever handler asks, she only remembers a word once a crossing on it has been accepted.
 claim before memory.remember(word) {
   any Game.cross(_, _, typed) returned _ { word == normalize(typed) }
 }
+
+// There's one way to save, which tries again with each move and has one warning.
+claim never uses Storage.set except [Saves.keep]
 
 view Page() {
   var shows_atlas = false

@@ -1,5 +1,14 @@
+import random
 import test_tabs { BrowserTab, css, open_tab, role }
-import ./player { dogs, farms, go_to, guess, luggage, river, ships, text_of, walk }
+import ./bookmark { Bookmark }
+import ./game { Game }
+import ./generator { generate }
+import ./moves { draw_move, make_move }
+import ./player {
+  dogs, farms, go_to, guess, luggage, make_move_on_page, river, ships, text_of, walk,
+}
+import ./seasons { LandId }
+import ./terrain { Crossing }
 
 with test_tabs
 
@@ -86,4 +95,67 @@ test "there's one warning for as long as a word is unsaved, whichever tab then s
   expect warnings(first) == 1 and warnings(second) == 0
   walk(second, luggage, "trunk")
   expect warnings(first) == 0
+}
+
+// Tabs that can't save drift apart, so each move is drawn for the game that its own tab shows.
+fn shown_game(tab: BrowserTab) -> Game {
+  number = text_of(tab, "#atlas").trim_prefix("After the rains, land ").to_int()
+  land = generate(LandId { number: number else panic("no land is named") })
+  titles = land.terrain.waterholes.map(hole => hole.subject.title)
+  stops =
+    tab.texts(css(".journal p:last-child b")).filter_map(it => titles.find(it.trim_suffix(":")))
+  words = tab.texts(css(".journal h3"))
+  Bookmark {
+    crossings: List.filled_by(words.size, i => Crossing {
+      to: stops[i],
+      word: words[i].lower_ascii(),
+    }),
+    named: tab.texts(css(".pool .title")).filter_map(title => titles.find(title)),
+  }.resume_in(land)
+}
+
+test "a saved move saves every word of its tab and loses no other's, however storage has failed" {
+  set_time_limit(5m)
+  var rng = random.new(each(0..4))
+  tabs = [open_tab("/"), open_tab("/")]
+  var saved = List<Text>(), crossed = List.filled(tabs.size, List<Text>())
+
+  for _ in 0..30 {
+    at = rng.below(tabs.size)
+    tab = tabs[at]
+    has_room = rng.chance(0.6)
+    tab.set_storage_full(not has_room)
+    var has_moved = false
+    match rng.below(10) {
+      0 => {
+        tab.reload()
+        crossed[at] = []
+      }
+      1 => {
+        go_to(tab, if text_of(tab, "#atlas").ends_with("land 1") { 2 } else { 1 })
+        has_moved = true
+      }
+      else => {
+        before = shown_game(tab)
+        move = draw_move(before, edit rng)
+        var after = copy before
+        make_move(edit after, move)
+        make_move_on_page(tab, move)
+        has_moved = after != before
+        if has_moved and move is :cross(_, typed) { crossed[at].push(typed.trim().lower_ascii()) }
+      }
+    }
+
+    if has_moved and has_room {
+      saved.extend(crossed[at])
+      expect warnings(tab) == 0
+    }
+
+    for i, shown in tabs {
+      expect_memory(shown, Set.of(saved + crossed[i]).keys())
+      if crossed[i].any(word => not saved.has(word)) { expect warnings(shown) == 1 }
+    }
+  }
+
+  expect_memory(open_tab("/"), Set.of(saved).keys())
 }
