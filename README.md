@@ -76,7 +76,8 @@ These must always hold:
 - **A save from before there was a record** becomes its land's journey, and its best if it's at the
   river. A word that its showing hint gives counts as given. It's moved into the record, where an
   older page won't find it.
-- **If the browser won't save,** the panel says so, and the next move tries again.
+- **If the browser won't save,** the panel has one warning for as long as anything is unsaved. That
+  tab tries again with its next crossing, right guess, hint, start over or change of land.
 
 These must always hold:
 
@@ -94,11 +95,18 @@ first visit at full speed took about 0.9 s, "Choose a land" about 0.5 s, and a h
 
 ## Her memory
 
-The browser collects every word that you've crossed on under "Her memory".
+The browser collects every word that you've crossed on under "Her memory". It's saved with the
+record, so a word that couldn't be saved is tried again with that tab's next move, and is added to
+what other tabs have saved.
 
-This must always hold:
+These must always hold:
 
+- Once a move has been saved, her memory has every word crossed on in that tab since it was loaded,
+  and every word that was saved before.
 - Every word that her memory counts can be crossed on in some land.
+
+One limit: a memory whose save is damaged starts again from nothing. A tab that was already open
+still has the words, and saves them again with its next move.
 
 ## How a guess is judged
 
@@ -137,9 +145,9 @@ The owner has settled the first five, and what "The record" says of "A new best!
 
 ## What's proved
 
-The proofs are about the game's rules, and the record that one tab holds. **The page around them is
-only tested:** that it passes on the right waterhole, land and given words, shows the warnings,
-hints and button labels that the rules call for, and saves every move and reads it back.
+The proofs are about the game's rules, and the record and memory that one tab holds. **The page
+around them is only tested:** that it passes on the right waterhole, land and given words, shows the
+warnings, hints and button labels that the rules call for, and saves every move and reads it back.
 
 **Crossings** (game.stet, journey.stet)
 
@@ -148,8 +156,6 @@ hints and button labels that the rules call for, and saves every move and reads 
   in the game, and no journey has the same word twice.
 - The forecast of water behind the page's warning is always right. A crossing strands the herd
   exactly when the pool was forecast to be dry.
-- Only a word that the herd has crossed on is added to "Her memory" (app.stet). That every such word
-  is added is only tested.
 
 **Routes** (routes.stet, land.stet, journey.stet)
 
@@ -216,8 +222,15 @@ unspent word for each crossing, and ends at the river.
 These rules outlast a reload only if the save does. A given word that the browser wouldn't save, or
 whose save is damaged, is forgotten at the next reload, and can then earn the third star.
 
+**Her memory** (app.stet, play.stet, saves.stet)
+
+- The word of each accepted crossing is added to its tab's memory, and no refused word is.
+- Neither saving nor reading a save ever takes a word out of a tab's memory. That the words are
+  stored, and come back, is only tested.
+- The page stores nothing except through the one function that saves a move.
+
 The proofs don't say that a call ever ends. They take on trust the small functions that look up a
-word and a place's subject, and that tidy what's typed. The claim on her memory also trusts Stet's
+word and a place's subject, and that tidy what's typed. The claims on her memory also trust Stet's
 experimental model of a page.
 
 ## What's only tested
@@ -233,6 +246,8 @@ experimental model of a page.
 - Storing the record (saves.stet): old saves, a damaged journey or best, full storage, and tabs that
   have slept or missed a save. Drawn games across three lands and two tabs have to match a plain
   model.
+- Storing her memory, and the warning: older, damaged and missed saves, and drawn moves in two tabs
+  while storage fills and empties.
 - The seasons' totals and the "under way" mark. One test opens the page with all 1,500 lands in the
   record, but the times above were measured by hand.
 - All that the page draws and says. Besides fixed journeys, 24 drawn games in drawn lands are played

@@ -9,7 +9,7 @@ import ./play
 import ./saves { Saves }
 
 // Whichever handler asks, she only remembers a word once a crossing on it has been accepted.
-claim before memory.remember(word) {
+claim before Saves.remember(_, word) {
   any Game.cross(_, _, typed) returned _ { word == normalize(typed) }
 }
 

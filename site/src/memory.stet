@@ -1,20 +1,10 @@
 // The Matriarch's memory: every word that has ever carried this player's herd.
-import json { Json }
-import storage
 import widgets/dialog { Sheet }
 import ./lexicon { entries }
-
-data Memory { words: List<Text> = [] }
-Memory is Json
-
-live memory = storage.slot("memory", Memory {})
-
-pub fn remember(word: Str) {
-  @memory.change(it => if not it.words.has(word) { it.words.push(word) })
-}
+import ./play
 
 pub view WordBook(on.close) {
-  live found = entries.filter(entry => @memory.value.words.has(entry.word))
+  live found = entries.filter(entry => play.remembered.has(entry.word))
 
   <Sheet side={:right} aria-label="Her memory" on.close={on.close()}>
     <div class="row">

@@ -1,5 +1,5 @@
 import random
-import test_tabs { BrowserTab, css, open_tab, role }
+import test_tabs { BrowserTab, css, open_blank_tab, open_tab, role }
 import ./bookmark { Bookmark }
 import ./game { Game }
 import ./generator { generate }
@@ -95,6 +95,35 @@ test "there's one warning for as long as a word is unsaved, whichever tab then s
   expect warnings(first) == 1 and warnings(second) == 0
   walk(second, luggage, "trunk")
   expect warnings(first) == 0
+}
+
+test "a memory that an older page saved opens, and is added to in the same form" {
+  tab = open_blank_tab()
+  tab.store(:local, "memory", `{"words":["seal","monarch","bark"]}`)
+  tab.visit("/")
+  expect_memory(tab, ["bark", "seal"])
+  walk(tab, luggage, "trunk")
+  expect tab.stored(:local, "memory") == `{"words":["seal","monarch","bark","trunk"]}`
+}
+
+test "a tab that has missed a saved word doesn't save over it" {
+  tab = open_tab("/")
+  cross_with_storage_full(tab)
+  tab.store(:local, "memory", `{"words":["seal"]}`, is_heard: false)
+  tab.click(css("#hint"))
+  tab.reload()
+  expect_memory(tab, ["seal", "trunk"])
+}
+
+test "a damaged memory starts again from nothing, unless a tab that knows its words saves first" {
+  tab = open_tab("/")
+  walk(tab, luggage, "trunk")
+  tab.store(:local, "memory", each(some(`{"words":["tru`), some(`{"words":7}`), none))
+  saves_first = each(false, true)
+  if saves_first { tab.click(css("#hint")) }
+  tab.reload()
+  expect_memory(tab, if saves_first { ["trunk"] } else { [] })
+  expect warnings(tab) == 0
 }
 
 // Tabs that can't save drift apart, so each move is drawn for the game that its own tab shows.

@@ -3,7 +3,6 @@ import storage
 import ./bookmark { Bookmark }
 import ./game { Game }
 import ./lexicon { normalize }
-import ./memory
 import ./saves { Saves, old_key }
 import ./seasons { LandId }
 import ./wording
@@ -29,6 +28,7 @@ pub var remark: Text = wording.remark(@game)
 pub var is_new_best = false
 
 pub live record = @saves.record
+pub live remembered = @saves.remembered
 pub live chapter = @record.chapter(@land_id)
 pub live journey = @game.journey
 pub live terrain = @journey.land.terrain
@@ -50,8 +50,11 @@ pub fn choose(place: Int?) {
 }
 
 pub fn cross(to: Int, typed: Str) {
+  // Every word that's accepted is remembered.
+  claim after Game.cross(_, _, _) returned _ { Saves.remember(word: normalize(typed)) called }
+
   @game.cross(to, typed)
-  memory.remember(normalize(typed))
+  @saves.remember(normalize(typed))
   settle()
 }
 
@@ -85,6 +88,7 @@ pub fn set_out(id: LandId) {
 
 fn catch_up() {
   if @saves.catch_up() { follow_saves() }
+  @saves.recheck_failure()
 }
 
 fn adopt_old_save() {

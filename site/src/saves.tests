@@ -173,6 +173,19 @@ test "the page says when it can't save, and saves every land that's waiting once
   expect text_of(tab, ".journal h3") == "TRUNK"
 }
 
+test "the warning outlasts another tab's saves until they've stored all that was waiting" {
+  (first, second) = (open_tab("/"), open_tab("/"))
+  first.set_storage_full(true)
+  for _ in 0..2 { first.click(css("#hint")) }
+  first.set_storage_full(false)
+
+  // The first tab follows this journey, but still has the only note that BOX was given.
+  second.click(css("#hint"))
+  expect first.count(css(".alert.danger")) == 1
+  second.click(css("#hint"))
+  expect first.count(css(".alert.danger")) == 0
+}
+
 test "a tab that has missed a save still finds that land as it was left" {
   tab = open_tab("/")
   tab.store(:local, "journey/early/2", `{"crossings":[{"to":1,"word":"kit"}]}`, is_heard: false)
