@@ -1,0 +1,154 @@
+#!/usr/bin/env python3
+"""Checks that the built page can be read in dark and light forced colors.
+
+A page test can't turn those on or look at what's painted, so this drives Chromium itself.
+"""
+import functools, http.server, json, os, shutil, subprocess, sys, tempfile, threading
+
+# WCAG's least contrast for text.
+LEAST_CONTRAST = 4.5
+
+# Gives the text of everything that matches, and the contrast between the lightest and the darkest
+# pixel that a picture of the window has there.
+MEASURE = """async (picture, selector) => {
+  const bytes = Uint8Array.from(atob(picture), c => c.charCodeAt(0));
+  const bitmap = await createImageBitmap(new Blob([bytes]));
+  const pen = new OffscreenCanvas(bitmap.width, bitmap.height).getContext("2d");
+  pen.drawImage(bitmap, 0, 0);
+  const linear = c => c <= 10 ? c / 3294.6 : ((c / 255 + 0.055) / 1.055) ** 2.4;
+  const contrast = box => {
+    const [x, y, w, h] = [box.x, box.y, box.width, box.height].map(n => n * devicePixelRatio);
+    const { data } = pen.getImageData(x, y, w, h);
+    let least = 1, most = 0;
+    for (let i = 0; i < data.length; i += 4) {
+      const light = 0.2126 * linear(data[i]) + 0.7152 * linear(data[i + 1]) + 0.0722 * linear(data[i + 2]);
+      [least, most] = [Math.min(least, light), Math.max(most, light)];
+    }
+    return (most + 0.05) / (least + 0.05);
+  };
+
+  const found = [];
+  for (const element of document.querySelectorAll(selector)) {
+    if (element.matches("svg")) {
+      found.push([`the picture in “${element.parentNode.textContent}”`, element.getBoundingClientRect()]);
+    }
+    for (const node of element.childNodes) {
+      if (node.nodeType != Node.TEXT_NODE || !/\\w/.test(node.data)) continue;
+      const range = new Range();
+      range.selectNode(node);
+      found.push([node.data, range.getBoundingClientRect()]);
+    }
+  }
+  return found.filter(([, box]) => box.width > 0).map(([name, box]) => [name, contrast(box)]);
+}"""
+
+
+class Tab:
+    """A tab of a new Chromium, which reads commands from file 3 and answers on file 4."""
+
+    def __init__(self, chromium, profile):
+        self.process = subprocess.Popen(
+            ["sh", "-c", 'exec "$@" 3<&0 4>&1 >/dev/null 2>&1', "sh", chromium, "--headless",
+             "--no-sandbox", "--remote-debugging-pipe", f"--user-data-dir={profile}"],
+            stdin=subprocess.PIPE, stdout=subprocess.PIPE)
+        self.unread, self.session = b"", {}
+        target = self.call("Target.createTarget", url="about:blank")
+        self.session = self.call("Target.attachToTarget", flatten=True, **target)
+        self.call("Page.enable")
+
+    def wait_for(self, is_wanted):
+        while True:
+            while b"\0" not in self.unread:
+                self.unread += self.process.stdout.read1() or sys.exit("Chromium has stopped.")
+            text, self.unread = self.unread.split(b"\0", 1)
+            if is_wanted(message := json.loads(text)):
+                return message
+
+    def call(self, method, **params):
+        command = {"id": 1, "method": method, "params": params, **self.session}
+        self.process.stdin.write(json.dumps(command).encode() + b"\0")
+        self.process.stdin.flush()
+        answer = self.wait_for(lambda message: "id" in message)
+        assert "result" in answer and "exceptionDetails" not in answer["result"], answer
+        return answer["result"]
+
+    def run(self, function, *arguments):
+        code = f"({function})(...{json.dumps(arguments)})"
+        answer = self.call("Runtime.evaluate", expression=code, awaitPromise=True, returnByValue=True)
+        return answer["result"].get("value")
+
+    def visit(self, address):
+        self.call("Page.navigate", url=address)
+        self.wait_for(lambda message: message.get("method") == "Page.loadEventFired")
+
+    def press_enter(self, selector, text=""):
+        self.run("""async selector => {
+          for (let i = 0; i < 600 && !document.querySelector(selector); i++) {
+            await new Promise(requestAnimationFrame);
+          }
+          document.querySelector(selector).focus();
+        }""", selector)
+        self.call("Input.insertText", text=text)
+        self.call("Input.dispatchKeyEvent", type="keyDown", key="Enter", text="\r", windowsVirtualKeyCode=13)
+        self.call("Input.dispatchKeyEvent", type="keyUp", key="Enter", windowsVirtualKeyCode=13)
+        self.run("async () => { for (const _ of [1, 2]) await new Promise(requestAnimationFrame) }")
+
+    def pick(self, place):
+        self.press_enter(f"#pool-{place}")
+
+    def walk(self, place, word):
+        self.pick(place)
+        self.press_enter("#word", word)
+
+    def contrasts(self, selector):
+        return self.run(MEASURE, self.call("Page.captureScreenshot")["data"], selector)
+
+    def close(self):
+        self.session = {}
+        self.call("Browser.close")
+        self.process.wait()
+
+
+def expect_readable(tab, selector, names):
+    """Everything that matches has to stand out, and `names` have to be among it."""
+    found = tab.contrasts(selector)
+    assert set(names) <= {name for name, _ in found}, f"{names} aren't all in {found}"
+    faint = [f"{name}: {contrast:.1f}" for name, contrast in found if contrast < LEAST_CONTRAST]
+    assert not faint, f"These have too little contrast: {faint}"
+
+
+def play(tab):
+    tab.pick(2)
+    expect_readable(tab, ".overlap *", ["Trees", "Dogs", "the picture in “Trees”", "the picture in “Dogs”"])
+    tab.walk(1, "trunk")
+    tab.pick(3)
+    expect_readable(tab, ".overlap *", ["Luggage", "platoon, sergeant, grenade"])
+
+
+def main():
+    chromium = os.environ.get("CHROME") or os.environ.get("CHROME_PATH") or shutil.which("chromium")
+    if not chromium:
+        with open(os.environ["SKIP_FILE"], "w") as reason:
+            return reason.write("Chromium wasn't found.")
+
+    files = functools.partial(http.server.SimpleHTTPRequestHandler, directory=os.environ["SITE"])
+    http.server.SimpleHTTPRequestHandler.log_message = lambda *_: None
+    server = http.server.ThreadingHTTPServer(("127.0.0.1", 0), files)
+    threading.Thread(target=server.serve_forever, daemon=True).start()
+
+    for scheme in ["dark", "light"]:
+        print(f"With {scheme} forced colors:", flush=True)
+        with tempfile.TemporaryDirectory(ignore_cleanup_errors=True) as profile:
+            tab = Tab(chromium, profile)
+            try:
+                tab.call("Emulation.setDeviceMetricsOverride", width=1280, height=900, deviceScaleFactor=2, mobile=False)
+                media = {"forced-colors": "active", "prefers-color-scheme": scheme, "prefers-reduced-motion": "reduce"}
+                tab.call("Emulation.setEmulatedMedia", features=[{"name": name, "value": media[name]} for name in media])
+                tab.visit(f"http://127.0.0.1:{server.server_port}/")
+                play(tab)
+            finally:
+                tab.close()
+
+
+if __name__ == "__main__":
+    main()
