@@ -3,10 +3,10 @@
 
 A page test can't turn those on or look at what's painted, so this drives Chromium itself.
 """
-import functools, http.server, json, os, shutil, subprocess, sys, tempfile, threading
+import functools, http.server, itertools, json, os, shutil, subprocess, sys, tempfile, threading
 
-# WCAG's least contrast for text.
-LEAST_CONTRAST = 4.5
+# The least contrast that WCAG allows.
+LEAST_FOR_TEXT, LEAST_FOR_PICTURES = 4.5, 3
 
 # Gives the text of everything that matches, and the contrast between the lightest and the darkest
 # pixel that a picture of the window has there.
@@ -109,20 +109,44 @@ class Tab:
         self.process.wait()
 
 
-def expect_readable(tab, selector, names):
-    """Everything that matches has to stand out, and `names` have to be among it."""
-    found = tab.contrasts(selector)
+def expect_readable(tab, *names, within="header *, aside *"):
+    """Every text and icon has to stand out, and `names` have to be among them."""
+    found = tab.contrasts(within)
     assert set(names) <= {name for name, _ in found}, f"{names} aren't all in {found}"
-    faint = [f"{name}: {contrast:.1f}" for name, contrast in found if contrast < LEAST_CONTRAST]
+    faint = [
+        f"{name}: {contrast:.1f}" for name, contrast in found
+        if contrast < (LEAST_FOR_PICTURES if name.startswith("the picture") else LEAST_FOR_TEXT)
+    ]
     assert not faint, f"These have too little contrast: {faint}"
 
 
-def play(tab):
+def play(tab, is_phone):
+    """Goes through each thing that the panel can show, and both dialogs."""
+    expect_readable(tab, "Where next?")
     tab.pick(2)
-    expect_readable(tab, ".overlap *", ["Trees", "Dogs", "the picture in “Trees”", "the picture in “Dogs”"])
+    pictures = [] if is_phone else ["the picture in “Trees”", "the picture in “Dogs”"]
+    expect_readable(tab, "Trees", "Dogs", *pictures)
     tab.walk(1, "trunk")
     tab.pick(3)
-    expect_readable(tab, ".overlap *", ["Luggage", "platoon, sergeant, grenade"])
+    tab.press_enter("#word", "oak")
+    tab.press_enter("#guess", "oak")
+    expect_readable(tab, "Luggage", "platoon, sergeant, grenade")
+    tab.pick(6)
+    expect_readable(tab, "silo, harvest, tractor")
+    tab.walk(4, "hold")
+    tab.pick(7)
+    expect_readable(tab, "Walk anyway")
+    tab.walk(6, "yard")
+    tab.walk(8, "fork")
+    expect_readable(tab, "A new best!")
+
+    tab.press_enter("#atlas + button")
+    expect_readable(tab, "TRUNK", within="dialog *")
+    tab.press_enter("dialog button")
+
+    # A star that isn't earned and a disabled arrow are meant to be faint.
+    tab.press_enter("#atlas")
+    expect_readable(tab, "Choose a land", within="dialog :not(svg)")
 
 
 def main():
@@ -136,16 +160,16 @@ def main():
     server = http.server.ThreadingHTTPServer(("127.0.0.1", 0), files)
     threading.Thread(target=server.serve_forever, daemon=True).start()
 
-    for scheme in ["dark", "light"]:
-        print(f"With {scheme} forced colors:", flush=True)
+    for scheme, width in itertools.product(["dark", "light"], [1280, 390]):
+        print(f"With {scheme} forced colors, {width} wide:", flush=True)
         with tempfile.TemporaryDirectory(ignore_cleanup_errors=True) as profile:
             tab = Tab(chromium, profile)
             try:
-                tab.call("Emulation.setDeviceMetricsOverride", width=1280, height=900, deviceScaleFactor=2, mobile=False)
+                tab.call("Emulation.setDeviceMetricsOverride", width=width, height=1800, deviceScaleFactor=2, mobile=False)
                 media = {"forced-colors": "active", "prefers-color-scheme": scheme, "prefers-reduced-motion": "reduce"}
                 tab.call("Emulation.setEmulatedMedia", features=[{"name": name, "value": media[name]} for name in media])
                 tab.visit(f"http://127.0.0.1:{server.server_port}/")
-                play(tab)
+                play(tab, is_phone=width == 390)
             finally:
                 tab.close()
 
