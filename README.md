@@ -7,10 +7,10 @@ herd to the river before the pools dry.
 It's a page of HTML and SVG, written in Stet. Stet's pages are experimental, and this one has only
 been tried in Chromium.
 
-    stet run --watch    # serves the page, and prints its address
-    stet test           # runs the tests
-    stet prove          # proves the claims
-    stet release        # writes the site to site/dist
+    stet run --watch     # serves the page, and prints its address
+    stet test --scripts  # runs the tests
+    stet prove           # proves the claims
+    stet release         # writes the site to site/dist
 
 ## How to play
 
@@ -255,6 +255,8 @@ experimental model of a page.
   save have to match the game, and no hidden subject's title or picture may show.
 - That her reply to the hint button is in view, in Chromium, on drawn games in windows of drawn
   sizes. No test has a phone's on-screen keyboard.
+- That the header, the panel and both dialogs can be read in dark and light forced colors.
+  test/forced_colors.py measures their contrast in Chromium's emulation, and needs Python 3.
 - That no word in a riddle's meanings is a right guess for either end of its trail.
 
 Nothing checks that the table's meanings are good English.

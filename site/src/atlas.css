@@ -31,3 +31,8 @@ path { fill: none; stroke: #4aa9bd; stroke-width: 4; stroke-linecap: round }
   b { font-size: 0.9rem }
   svg { height: 2.25rem }
 }
+
+/* The chosen season keeps its own background in forced colors, so it needs its own ink too. */
+@media (forced-colors: active) {
+  .seasons button[aria-pressed="true"] { color: var(--ink) }
+}

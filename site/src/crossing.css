@@ -54,3 +54,8 @@
   .overlap p { min-height: 4rem; font-size: 0.95rem }
   .overlap .emblem { display: none }
 }
+
+/* Blending would multiply the names by the theme's background, which may be black. */
+@media (forced-colors: active) {
+  .overlap p, .overlap p + p { outline: 1px solid; background: none; mix-blend-mode: normal }
+}
