@@ -3,7 +3,7 @@
 
 A page test can't turn those on or look at what's painted, so this drives Chromium itself.
 """
-import functools, http.server, itertools, json, os, shutil, subprocess, sys, tempfile, threading
+import functools, http.server, itertools, json, os, shutil, subprocess, sys, tempfile, threading, time
 
 # The least contrast that WCAG allows.
 LEAST_FOR_TEXT, LEAST_FOR_PICTURES = 4.5, 3
@@ -54,21 +54,19 @@ class Tab:
         self.unread, self.session = b"", {}
         target = self.call("Target.createTarget", url="about:blank")
         self.session = self.call("Target.attachToTarget", flatten=True, **target)
-        self.call("Page.enable")
 
-    def wait_for(self, is_wanted):
-        while True:
-            while b"\0" not in self.unread:
-                self.unread += self.process.stdout.read1() or sys.exit("Chromium has stopped.")
-            text, self.unread = self.unread.split(b"\0", 1)
-            if is_wanted(message := json.loads(text)):
-                return message
+    def next_message(self):
+        while b"\0" not in self.unread:
+            self.unread += self.process.stdout.read1() or sys.exit("Chromium has stopped.")
+        text, self.unread = self.unread.split(b"\0", 1)
+        return json.loads(text)
 
     def call(self, method, **params):
         command = {"id": 1, "method": method, "params": params, **self.session}
         self.process.stdin.write(json.dumps(command).encode() + b"\0")
         self.process.stdin.flush()
-        answer = self.wait_for(lambda message: "id" in message)
+        while "id" not in (answer := self.next_message()):
+            pass
         assert "result" in answer and "exceptionDetails" not in answer["result"], answer
         return answer["result"]
 
@@ -77,17 +75,20 @@ class Tab:
         answer = self.call("Runtime.evaluate", expression=code, awaitPromise=True, returnByValue=True)
         return answer["result"].get("value")
 
+    def wait_to_see(self, selector):
+        for _ in range(600):
+            if self.run("selector => document.querySelector(selector) != null", selector):
+                return
+            time.sleep(0.1)
+        sys.exit(f"Nothing matches {selector}.")
+
     def visit(self, address):
         self.call("Page.navigate", url=address)
-        self.wait_for(lambda message: message.get("method") == "Page.loadEventFired")
+        self.wait_to_see("aside")
 
     def press_enter(self, selector, text=""):
-        self.run("""async selector => {
-          for (let i = 0; i < 600 && !document.querySelector(selector); i++) {
-            await new Promise(requestAnimationFrame);
-          }
-          document.querySelector(selector).focus();
-        }""", selector)
+        self.wait_to_see(selector)
+        self.run("selector => document.querySelector(selector).focus()", selector)
         self.call("Input.insertText", text=text)
         self.call("Input.dispatchKeyEvent", type="keyDown", key="Enter", text="\r", windowsVirtualKeyCode=13)
         self.call("Input.dispatchKeyEvent", type="keyUp", key="Enter", windowsVirtualKeyCode=13)
@@ -104,8 +105,7 @@ class Tab:
         return self.run(MEASURE, self.call("Page.captureScreenshot")["data"], selector)
 
     def close(self):
-        self.session = {}
-        self.call("Browser.close")
+        self.process.stdin.close()
         self.process.wait()
 
 
