@@ -1,5 +1,5 @@
 import test_tabs { css, open_blank_tab, open_tab, wait }
-import ./player { army, luggage, river, trees, walk, walk_quickest_route }
+import ./test_helpers/page { army, luggage, river, trees, walk, walk_quickest_route }
 
 with test_tabs
 

@@ -2,7 +2,7 @@ import json
 import test_tabs { css, open_tab }
 import ./bookmark { Bookmark }
 import ./generator { generate }
-import ./player { go_to, guess, luggage, ships, text_of, walk, walk_quickest_route }
+import ./test_helpers/page { go_to, guess, luggage, ships, text_of, walk, walk_quickest_route }
 
 with test_tabs
 

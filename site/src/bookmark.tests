@@ -1,7 +1,7 @@
 import random
 import test_tabs { css, open_blank_tab, open_tab }
-import ./moves { draw_land, draw_move, make_move }
-import ./player {
+import ./test_helpers/drawn { draw_land, draw_move, make_move }
+import ./test_helpers/page {
   army, dogs, farms, guess, luggage, river, ships, text_of, trees, walk, walk_quickest_route,
 }
 

@@ -1,5 +1,5 @@
 import test_tabs { css, open_tab }
-import ./player { army, dogs, farms, luggage, pick, ships, text_of, trees, walk }
+import ./test_helpers/page { army, dogs, farms, luggage, pick, ships, text_of, trees, walk }
 
 with test_tabs
 

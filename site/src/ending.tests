@@ -1,5 +1,5 @@
 import test_tabs { css, open_tab }
-import ./player {
+import ./test_helpers/page {
   army, dogs, farms, go_to, luggage, money, pick, river, ships, text_of, walk, walk_quickest_route,
   walk_slow_route,
 }

@@ -1,7 +1,7 @@
 import random
 import ./generator { generate }
 import ./lexicon { shared_words }
-import ./moves { draw_land, draw_move, make_move }
+import ./test_helpers/drawn { draw_land, draw_move, make_move }
 import ./seasons { LandId }
 
 test "after any wandering, hints lead to the river on the day they promise" (

@@ -1,5 +1,7 @@
 import test_tabs { BrowserTab, css, open_tab }
-import ./player { farms, guess, houses, luggage, money, pick, ships, text_of, trees, walk }
+import ./test_helpers/page {
+  farms, guess, houses, luggage, money, pick, ships, text_of, trees, walk,
+}
 
 with test_tabs
 

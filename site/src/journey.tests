@@ -1,4 +1,4 @@
-import ./fixtures { dogs, luggage, river, small_land, small_terrain, trees }
+import ./test_helpers/fixtures { dogs, luggage, river, small_land, small_terrain, trees }
 
 test "three good words lead to the river" {
   var journey = Journey(small_land())

@@ -3,8 +3,8 @@ import test_tabs { BrowserTab, css, open_blank_tab, open_tab, role }
 import ./bookmark { Bookmark }
 import ./game { Game }
 import ./generator { generate }
-import ./moves { draw_move, make_move }
-import ./player {
+import ./test_helpers/drawn { draw_move, make_move }
+import ./test_helpers/page {
   dogs, farms, go_to, guess, luggage, make_move_on_page, river, ships, text_of, walk,
 }
 import ./seasons { LandId }

@@ -1,4 +1,4 @@
-import ./fixtures { dogs, luggage, river, small_terrain, trees }
+import ./test_helpers/fixtures { dogs, luggage, river, small_terrain, trees }
 import ./subjects { Subject }
 import ./terrain { Trail, Waterhole }
 

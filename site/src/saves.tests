@@ -1,6 +1,6 @@
 import test_tabs { css, open_blank_tab, open_tab, role }
-import ./player {
-  army, dogs, farms, go_to, guess, houses, luggage, money, river, text_of, tile, total, walk,
+import ./test_helpers/page {
+  army, dogs, farms, go_to, guess, houses, luggage, money, pick, river, text_of, tile, total, walk,
   walk_quickest_route, walk_slow_route,
 }
 
@@ -231,7 +231,7 @@ test "a tab that was frozen, and heard nothing, wakes to the whole record" {
 test "a look at another tab leaves a half-typed word alone" {
   tab = open_tab("/")
   walk(tab, luggage, "trunk")
-  player.pick(tab, army)
+  pick(tab, army)
   tab.type(css("#word"), "ki")
   tab.hide()
   tab.show()

@@ -1,5 +1,5 @@
 import test_tabs { BrowserTab, css, open_blank_tab, open_tab }
-import ./player {
+import ./test_helpers/page {
   dogs, go_to, houses, money, text_of, tile, total, walk, walk_quickest_route, walk_slow_route,
 }
 

@@ -6,8 +6,8 @@ import test_tabs { BrowserTab, css, open_blank_tab, open_tab }
 import ./bookmark { Bookmark }
 import ./game { Game }
 import ./generator { generate }
-import ./moves { Move, draw_move, make_move, note_given }
-import ./player { go_to, make_move_on_page, text_of, tile, total }
+import ./test_helpers/drawn { Move, draw_move, make_move, note_given }
+import ./test_helpers/page { go_to, make_move_on_page, text_of, tile, total, walk_quickest_route }
 import ./seasons { LandId, Season, land_count }
 
 with test_tabs
@@ -119,7 +119,7 @@ test "the page opens and plays on with all 1,500 lands in the record" {
   }
 
   tab.visit("/")
-  player.walk_quickest_route(tab)
+  walk_quickest_route(tab)
   expect text_of(tab, "#best") == "Your best here: 2 stars, in 7 days."
   tab.click(css("#atlas"))
   for season in Season.all {

@@ -1,8 +1,8 @@
 // Steps for the page tests, which play the first land. Its quickest route takes 7 days, by luggage,
 // army and farms. Houses is a dead end, and money is dry before anyone can get there.
 import test_tabs { BrowserTab, css }
-import ./moves { Move }
-import ./seasons { Season }
+import ./drawn { Move }
+import ../seasons { Season }
 
 pub const trees = 0
 pub const luggage = 1

@@ -4,8 +4,8 @@ import random
 import test_tabs { BrowserTab, css, open_blank_tab }
 import ./game { Game }
 import ./generator { generate }
-import ./moves { draw_land, draw_move, make_move }
-import ./player {
+import ./test_helpers/drawn { draw_land, draw_move, make_move }
+import ./test_helpers/page {
   army, dogs, farms, go_to, houses, luggage, make_move_on_page, money, pick, river, ships, text_of,
   walk,
 }

@@ -1,5 +1,5 @@
-import ./land { Land }
-import ./terrain { Terrain, Trail, Waterhole }
+import ../land { Land }
+import ../terrain { Terrain, Trail, Waterhole }
 
 pub const trees = 0
 pub const luggage = 1

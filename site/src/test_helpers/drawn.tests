@@ -1,9 +1,9 @@
 // Draws the moves of a player who wanders, guesses, blunders and asks for hints, in any land.
 import random { Rng }
-import ./game { Game }
-import ./lexicon { entries, is_listed, shared_words }
-import ./seasons { LandId, Season, land_count }
-import ./subjects { Subject }
+import ../game { Game }
+import ../lexicon { entries, is_listed, shared_words }
+import ../seasons { LandId, Season, land_count }
+import ../subjects { Subject }
 
 pub type Move =
   | cross(to: Int, typed: Text)
