@@ -8,9 +8,9 @@ import ./bookmark { Bookmark }
 import ./game { Game }
 import ./generator { generate }
 import ./lexicon { normalize, shared_words }
+import ./seasons { LandId }
 import ./test_helpers/drawn { Move, draw_land, draw_move, hidden_places, make_move, note_given }
 import ./test_helpers/page { make_move_on_page, text_of }
-import ./seasons { LandId }
 
 const question_mark = ".emblem path[d*='M9.09 9a3 3 0 0 1 5.83 1']"
 

@@ -6,9 +6,9 @@ import test_tabs { BrowserTab, css, open_blank_tab, open_tab }
 import ./bookmark { Bookmark }
 import ./game { Game }
 import ./generator { generate }
+import ./seasons { LandId, Season, land_count }
 import ./test_helpers/drawn { Move, draw_move, make_move, note_given }
 import ./test_helpers/page { go_to, make_move_on_page, text_of, tile, total, walk_quickest_route }
-import ./seasons { LandId, Season, land_count }
 
 with test_tabs
 

@@ -1,8 +1,8 @@
 import random
 import ./generator { generate }
 import ./lexicon { shared_words }
-import ./test_helpers/drawn { draw_land, draw_move, make_move }
 import ./seasons { LandId }
+import ./test_helpers/drawn { draw_land, draw_move, make_move }
 
 test "after any wandering, hints lead to the river on the day they promise" (
   id: LandId,

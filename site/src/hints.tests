@@ -1,3 +1,4 @@
+// The hint button, and what she says to it.
 import test_tabs { BrowserTab, css, open_tab }
 import ./test_helpers/page {
   army, dogs, farms, go_to, guess, houses, luggage, money, pick, river, ships, text_of, walk,

@@ -3,12 +3,12 @@ import test_tabs { BrowserTab, css, open_blank_tab, open_tab, role }
 import ./bookmark { Bookmark }
 import ./game { Game }
 import ./generator { generate }
+import ./seasons { LandId }
+import ./terrain { Crossing }
 import ./test_helpers/drawn { draw_move, make_move }
 import ./test_helpers/page {
   dogs, farms, go_to, guess, luggage, make_move_on_page, river, ships, text_of, walk,
 }
-import ./seasons { LandId }
-import ./terrain { Crossing }
 
 with test_tabs
 

@@ -1,6 +1,6 @@
-import ./test_helpers/fixtures { dogs, luggage, river, small_terrain, trees }
 import ./subjects { Subject }
 import ./terrain { Trail, Waterhole }
+import ./test_helpers/fixtures { dogs, luggage, river, small_terrain, trees }
 
 test "the route goes round a pool that would be dry, and may reach one on its last day" {
   plan = quickest(small_terrain(), trees, 0, []) else panic("no route")

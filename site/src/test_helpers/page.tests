@@ -14,6 +14,9 @@ pub const farms = 6
 pub const money = 7
 pub const river = 8
 
+// In land 2, KIT leads from the start to here.
+pub const luggage_in_land_2 = 1
+
 // This uses the keyboard, since a click on the map needs Chromium, which is much slower.
 pub fn pick(tab: BrowserTab, place: Int) { tab.press_in(css("#pool-{place}"), "enter") }
 
