@@ -1,5 +1,6 @@
 import test_tabs { css, open_blank_tab, open_tab, wait }
-import ./test_helpers/page { army, luggage, river, trees, walk, walk_quickest_route }
+import ./test_helpers/page { walk, walk_quickest_route }
+import ./test_helpers/places { army, luggage, river, trees }
 
 with test_tabs
 

@@ -2,7 +2,8 @@ import json
 import test_tabs { css, open_tab }
 import ./bookmark { Bookmark }
 import ./generator { generate }
-import ./test_helpers/page { go_to, guess, luggage, ships, text_of, walk, walk_quickest_route }
+import ./test_helpers/page { go_to, guess, text_of, walk, walk_quickest_route }
+import ./test_helpers/places { luggage, ships }
 
 with test_tabs
 

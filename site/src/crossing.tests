@@ -1,5 +1,6 @@
 import test_tabs { css, open_tab }
-import ./test_helpers/page { army, dogs, farms, luggage, pick, ships, text_of, trees, walk }
+import ./test_helpers/page { pick, text_of, walk }
+import ./test_helpers/places { army, dogs, farms, luggage, ships, trees }
 
 with test_tabs
 

@@ -1,8 +1,8 @@
 import test_tabs { css, open_tab }
 import ./test_helpers/page {
-  army, dogs, farms, go_to, luggage, money, pick, river, ships, text_of, walk, walk_quickest_route,
-  walk_slow_route,
+  go_to, pick, text_of, walk, walk_along, walk_quickest_route, walk_slow_route,
 }
+import ./test_helpers/places { army, dogs, farms, luggage, money, river, ships }
 
 with test_tabs
 
@@ -20,9 +20,7 @@ test "the quickest route with no hint earns three stars" {
 
 test "a slower route loses a star" {
   tab = open_tab("/")
-  for (place, word) in [(dogs, "bark"), (ships, "dock"), (farms, "steer"), (river, "run")] {
-    walk(tab, place, word)
-  }
+  walk_along(tab, [(dogs, "bark"), (ships, "dock"), (farms, "steer"), (river, "run")])
 
   expect tab.is_visible("The river, in 8 days") and tab.is_visible("It can be done in 7 days.")
   expect text_of(tab, ".earned") == "Reached the river | Without a hint"
@@ -118,9 +116,7 @@ test "her words are listed in the order walked, and not the order given" {
   expect text_of(tab, "#remark") == "Ah, I have it. The word is CARRIER."
   tab.click("Start over")
   for _ in 0..2 { tab.click(css("#hint")) }
-  for (place, word) in [(luggage, "box"), (army, "carrier"), (farms, "field"), (river, "fork")] {
-    walk(tab, place, word)
-  }
+  walk_along(tab, [(luggage, "box"), (army, "carrier"), (farms, "field"), (river, "fork")])
 
   expect text_of(tab, "#given") == "She gave you BOX, CARRIER."
 }

@@ -1,20 +1,20 @@
 // Moves that the browser won't save. What becomes of their words is in memory.tests.
-import test_tabs { css, open_tab, role }
-import ./test_helpers/page { army, go_to, luggage, luggage_in_land_2, text_of, walk }
+import test_tabs { css, open_tab }
+import ./test_helpers/page { go_to, save_warnings, text_of, walk }
+import ./test_helpers/places { army, luggage, luggage_in_land_2 }
 
 with test_tabs
 
 test "the page says when it can't save, and saves every land that's waiting once it can" {
-  warning = "Your changes couldn’t be saved on this device."
   tab = open_tab("/")
   tab.set_storage_full(true)
   walk(tab, luggage, "trunk")
   go_to(tab, 2)
-  expect tab.count(role(:alert), showing: warning) == 1
+  expect save_warnings(tab) == 1
 
   tab.set_storage_full(false)
   walk(tab, luggage_in_land_2, "kit")
-  expect tab.count(role(:alert), showing: warning) == 0
+  expect save_warnings(tab) == 0
   tab.reload()
   go_to(tab, 1)
   expect text_of(tab, ".journal h3") == "TRUNK"
@@ -28,9 +28,9 @@ test "the warning outlasts another tab's saves until they've stored all that was
 
   // The first tab follows this journey, but still has the only note that BOX was given.
   second.click(css("#hint"))
-  expect first.count(css(".alert.danger")) == 1
+  expect save_warnings(first) == 1
   second.click(css("#hint"))
-  expect first.count(css(".alert.danger")) == 0
+  expect save_warnings(first) == 0
 }
 
 test "a move that couldn't be saved isn't undone by a look at another tab" {

@@ -1,7 +1,7 @@
 import test_tabs { BrowserTab, css, open_tab }
-import ./test_helpers/page {
-  farms, guess, houses, luggage, money, pick, ships, text_of, trees, walk,
-}
+import ./seasons { Season }
+import ./test_helpers/page { go_to, guess, pick, text_of, walk }
+import ./test_helpers/places { farms, houses, luggage, money, ships, trees }
 
 with test_tabs
 
@@ -54,11 +54,12 @@ test "a right guess names its own waterhole alone, however it's phrased, and tak
 
 test "a subject whose title has two words can be named in a phrase" {
   (season, number, samples, typed, title) = each(
-    ("drought", "7", "ankle | thigh | chin", "Parts of the body.", "The body"),
-    ("early", "3", "lobster | walrus | cod", "sea-life", "Sea life"),
-    ("early", "3", "lobster | walrus | cod", "things that live in the sea", "Sea life"),
+    (Season.drought, 7, "ankle | thigh | chin", "Parts of the body.", "The body"),
+    (Season.early, 3, "lobster | walrus | cod", "sea-life", "Sea life"),
+    (Season.early, 3, "lobster | walrus | cod", "things that live in the sea", "Sea life"),
   )
-  tab = open_land(season, number)
+  tab = open_tab("/")
+  go_to(tab, number, season: season)
   expect text_of(tab, "#pool-3 .sample") == samples
   guess(tab, 3, typed)
   expect text_of(tab, "#pool-3 .title") == title
@@ -109,13 +110,4 @@ fn paste_guess(tab: BrowserTab, place: Int, text: Str) {
   pick(tab, place)
   tab.paste(css("#guess"), text)
   tab.press("enter")
-}
-
-fn open_land(season: Str, number: Str) -> BrowserTab {
-  tab = open_tab("/")
-  tab.click(css("#atlas"))
-  tab.click(css("#season-{season}"))
-  tab.type(css("#land-number"), number)
-  tab.click("Set out")
-  tab
 }

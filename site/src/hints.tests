@@ -1,21 +1,15 @@
 // The hint button, and what she says to it.
 import test_tabs { BrowserTab, css, open_tab }
 import ./test_helpers/page {
-  army, dogs, farms, go_to, guess, houses, luggage, money, pick, river, ships, text_of, walk,
-  walk_quickest_route, walk_slow_route,
+  ask, go_to, guess, pick, text_of, walk, walk_along, walk_quickest_route, walk_slow_route,
 }
+import ./test_helpers/places { army, dogs, farms, houses, luggage, money, river, ships }
 
 with test_tabs
 
 const head_for_luggage = "Head for “Luggage”. That way we can reach the river on day 7."
 const head_for_dogs = "Head for “Dogs”. That way we can reach the river on day 8."
 const bark_riddle = "Here: a rough outer coat There: a sharp, loud cry B _ _ _"
-
-// Presses the button with this label, and returns what she then says.
-fn ask(tab: BrowserTab, step: Str) -> Text {
-  tab.click("Hint: {step}")
-  text_of(tab, "#remark")
-}
 
 fn ask_for_riddle(tab: BrowserTab, place: Int) {
   pick(tab, place)
@@ -197,9 +191,7 @@ test "asking about a dead end gets a plain answer, which costs no star" {
   }
 
   expect tab.count(css("#pool-{houses}.chosen")) == 1 and tab.count(css(".trail.hinted")) == 0
-  for (place, word) in [(ships, "dock"), (farms, "yard"), (river, "fork")] {
-    walk(tab, place, word)
-  }
+  walk_along(tab, [(ships, "dock"), (farms, "yard"), (river, "fork")])
 
   expect text_of(tab, ".earned") == "Reached the river | Without a hint"
 }

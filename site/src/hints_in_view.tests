@@ -5,10 +5,8 @@ import test_tabs { BrowserTab, css, open_blank_tab }
 import ./game { Game }
 import ./generator { generate }
 import ./test_helpers/drawn { draw_land, draw_move, make_move }
-import ./test_helpers/page {
-  army, dogs, farms, go_to, houses, luggage, make_move_on_page, money, pick, river, ships, text_of,
-  walk,
-}
+import ./test_helpers/page { ask, go_to, make_move_on_page, pick, text_of, walk, walk_along }
+import ./test_helpers/places { army, dogs, farms, houses, luggage, money, river, ships }
 
 with test_tabs
 
@@ -20,30 +18,26 @@ fn open_window(width: Int, height: Int) -> BrowserTab {
 }
 
 // All of her reply shows if there's room for it. If there isn't, its beginning fills the room.
-// Returns whether there was room.
-fn expect_reply_in_view(tab: BrowserTab, height: Int) -> Bool {
+// `should_fit` says which to expect, and is none if either will do.
+fn expect_reply_in_view(tab: BrowserTab, height: Int, should_fit: Bool? = true) {
   reply = tab.bounding_box(css("#remark"))
   (top, bottom) = (max(tab.bounding_box(css("aside")).y, 0.0), F64(height))
   expect reply.y >= top and tab.is_focused(css("#word"))
   fits = reply.height <= bottom - top
   expect if fits { reply.y + reply.height <= bottom } else { reply.y < top + 1.0 }
-  fits
-}
-
-// Presses the hint button, and returns what she then says, all of which has to be in view.
-fn ask(tab: BrowserTab, height: Int) -> Text {
-  tab.click(css("#hint"))
-  expect expect_reply_in_view(tab, height)
-  text_of(tab, "#remark")
+  expect should_fit is none or should_fit == fits
 }
 
 test "on a phone on its side, each hint is in view, and the word can be typed straight away" {
   set_time_limit(2m)
   tab = open_window(844, 340)
   pick(tab, dogs)
-  expect ask(tab, 340) == "Head for “Dogs”. That way we can reach the river on day 8."
-  expect ask(tab, 340).ends_with("B _ _ _")
-  expect ask(tab, 340) == "Ah, I have it. The word is BARK."
+  expect ask(tab, "which way?") == "Head for “Dogs”. That way we can reach the river on day 8."
+  expect_reply_in_view(tab, 340)
+  expect ask(tab, "a riddle").ends_with("B _ _ _")
+  expect_reply_in_view(tab, 340)
+  expect ask(tab, "the word") == "Ah, I have it. The word is BARK."
+  expect_reply_in_view(tab, 340)
   for key in ["b", "a", "r", "k", "enter"] { tab.press(key) }
   expect text_of(tab, "#day") == "Day 1" and text_of(tab, "#remark").ends_with("this place: Dogs.")
 }
@@ -54,9 +48,12 @@ test "each hint about a hidden waterhole is in view in a short window" {
   tab = open_window(width, height)
   walk(tab, luggage, "trunk")
   pick(tab, army)
-  expect ask(tab, height).starts_with("Head for “platoon, sergeant, grenade”.")
-  expect ask(tab, height).ends_with("C _ _ _ _ _ _")
-  expect ask(tab, height) == "Ah, I have it. The word is CARRIER."
+  expect ask(tab, "which way?").starts_with("Head for “platoon, sergeant, grenade”.")
+  expect_reply_in_view(tab, height)
+  expect ask(tab, "a riddle").ends_with("C _ _ _ _ _ _")
+  expect_reply_in_view(tab, height)
+  expect ask(tab, "the word") == "Ah, I have it. The word is CARRIER."
+  expect_reply_in_view(tab, height)
 }
 
 test "her answer that there's no way is in view too, and costs no star" {
@@ -65,12 +62,12 @@ test "her answer that there's no way is in view too, and costs no star" {
   walk(tab, dogs, "bark")
   pick(tab, houses)
   for _ in 0..2 {
-    expect ask(tab, 340) == "I know no way to the river in time by “attic, chimney, hallway”."
+    expect ask(tab, "which way?")
+      == "I know no way to the river in time by “attic, chimney, hallway”."
+    expect_reply_in_view(tab, 340)
   }
 
-  for (place, word) in [(ships, "dock"), (farms, "yard"), (river, "fork")] {
-    walk(tab, place, word)
-  }
+  walk_along(tab, [(ships, "dock"), (farms, "yard"), (river, "fork")])
 
   expect text_of(tab, ".earned") == "Reached the river | Without a hint"
 }
@@ -89,7 +86,7 @@ test "her longest kind of reply shows from its beginning, whether or not it fits
   pick(tab, money)
   for _ in 0..2 {
     tab.click(css("#hint"))
-    expect expect_reply_in_view(tab, height) == fits
+    expect_reply_in_view(tab, height, should_fit: fits)
   }
 }
 
@@ -107,6 +104,6 @@ test "every reply to the hint button is in view, in a drawn game in drawn window
     height = rng.between(320, if rng.chance(0.7) { 400 } else { 900 })
     tab.resize(rng.between(320, 1400), height)
     make_move_on_page(tab, move)
-    if move is :ask(_) { _ = expect_reply_in_view(tab, height) }
+    if move is :ask(_) { expect_reply_in_view(tab, height, should_fit: none) }
   }
 }

@@ -1,5 +1,5 @@
 import random
-import test_tabs { BrowserTab, css, open_blank_tab, open_tab, role }
+import test_tabs { BrowserTab, css, open_blank_tab, open_tab }
 import ./bookmark { Bookmark }
 import ./game { Game }
 import ./generator { generate }
@@ -7,12 +7,11 @@ import ./seasons { LandId }
 import ./terrain { Crossing }
 import ./test_helpers/drawn { draw_move, make_move }
 import ./test_helpers/page {
-  dogs, farms, go_to, guess, luggage, make_move_on_page, river, ships, text_of, walk,
+  go_to, guess, make_move_on_page, save_warnings, text_of, walk, walk_along,
 }
+import ./test_helpers/places { dogs, farms, luggage, river, ships }
 
 with test_tabs
-
-fn warnings(tab: BrowserTab) -> Int { tab.count(role(:alert), showing: "be saved") }
 
 fn expect_memory(tab: BrowserTab, words: [Text]) {
   tab.click("Her memory")
@@ -59,13 +58,11 @@ test "a word that couldn't be saved is added to another tab's, once there's room
   (first, second) = (open_tab("/"), open_tab("/"))
   cross_with_storage_full(first)
   walk(second, dogs, "bark")
-  for (place, word) in [(ships, "dock"), (farms, "yard"), (river, "fork")] {
-    walk(first, place, word)
-  }
+  walk_along(first, [(ships, "dock"), (farms, "yard"), (river, "fork")])
 
   for tab in [first, second] {
     expect_memory(tab, ["bark", "dock", "fork", "trunk", "yard"])
-    expect warnings(tab) == 0
+    expect save_warnings(tab) == 0
     tab.reload()
     expect_memory(tab, ["bark", "dock", "fork", "trunk", "yard"])
   }
@@ -81,7 +78,7 @@ test "a word that couldn't be saved is saved with the next move, of any kind" {
     else => go_to(tab, 2)
   }
 
-  expect warnings(tab) == 0
+  expect save_warnings(tab) == 0
   tab.reload()
   expect_memory(tab, ["trunk"])
 }
@@ -89,12 +86,12 @@ test "a word that couldn't be saved is saved with the next move, of any kind" {
 test "there's one warning for as long as a word is unsaved, whichever tab then saves it" {
   (first, second) = (open_tab("/"), open_tab("/"))
   cross_with_storage_full(first)
-  expect warnings(first) == 1
+  expect save_warnings(first) == 1
   walk(second, dogs, "bark")
   second.click("Start over")
-  expect warnings(first) == 1 and warnings(second) == 0
+  expect save_warnings(first) == 1 and save_warnings(second) == 0
   walk(second, luggage, "trunk")
-  expect warnings(first) == 0
+  expect save_warnings(first) == 0
 }
 
 test "a memory that an older page saved opens, and is added to in the same form" {
@@ -123,7 +120,7 @@ test "a damaged memory starts again from nothing, unless a tab that knows its wo
   if saves_first { tab.click(css("#hint")) }
   tab.reload()
   expect_memory(tab, if saves_first { ["trunk"] } else { [] })
-  expect warnings(tab) == 0
+  expect save_warnings(tab) == 0
 }
 
 // Tabs that can't save drift apart, so each move is drawn for the game that its own tab shows.
@@ -177,12 +174,12 @@ test "a saved move saves every word of its tab and loses no other's, however sto
 
     if has_moved and has_room {
       saved.extend(crossed[at])
-      expect warnings(tab) == 0
+      expect save_warnings(tab) == 0
     }
 
     for i, shown in tabs {
       expect_memory(shown, Set.of(saved + crossed[i]).keys())
-      if crossed[i].any(word => not saved.has(word)) { expect warnings(shown) == 1 }
+      if crossed[i].any(word => not saved.has(word)) { expect save_warnings(shown) == 1 }
     }
   }
 

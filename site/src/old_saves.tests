@@ -1,8 +1,9 @@
 // What older pages saved: a single journey under the key "journey", and hints with no trail.
 import test_tabs { css, open_blank_tab, open_tab }
 import ./test_helpers/page {
-  army, dogs, go_to, text_of, walk, walk_quickest_route, walk_slow_route,
+  go_to, text_of, walk, walk_along, walk_quickest_route, walk_slow_route,
 }
+import ./test_helpers/places { army, dogs }
 
 with test_tabs
 
@@ -16,9 +17,7 @@ test "a save that's already in someone's browser still loads" {
   tab.reload()
   expect text_of(tab, "#atlas") == "The great drought, land 321"
   expect text_of(tab, ".pool .title") == "Sports | Computers | Dogs | Trees | Mail | Rivers"
-  for (place, word) in [(7, "cone"), (10, "diamond"), (13, "contract"), (15, "bar")] {
-    walk(tab, place, word)
-  }
+  walk_along(tab, [(7, "cone"), (10, "diamond"), (13, "contract"), (15, "bar")])
 
   expect tab.is_visible("The river, in 8 days")
   expect text_of(tab, ".earned") == "Reached the river | By the quickest route"

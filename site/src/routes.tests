@@ -1,10 +1,11 @@
 import ./subjects { Subject }
 import ./terrain { Trail, Waterhole }
-import ./test_helpers/fixtures { dogs, luggage, river, small_terrain, trees }
+import ./test_helpers/fixtures { small_river, small_terrain }
+import ./test_helpers/places { dogs, luggage, trees }
 
 test "the route goes round a pool that would be dry, and may reach one on its last day" {
   plan = quickest(small_terrain(), trees, 0, []) else panic("no route")
-  expect plan.route.map(crossing => crossing.to) == [luggage, dogs, river]
+  expect plan.route.map(crossing => crossing.to) == [luggage, dogs, small_river]
   expect plan.arrival == 4
 }
 
@@ -41,7 +42,7 @@ test "a word is saved for the trail that has no other" {
 
 test "the route by a given trail may be slower than the quickest, or closed" {
   var terrain = small_terrain()
-  expect quickest_by(terrain, trees, 0, [], each(dogs, river, trees, -1, 4)) is none
+  expect quickest_by(terrain, trees, 0, [], each(dogs, small_river, trees, -1, 4)) is none
   terrain.waterholes[dogs].last_day = 3
   expect quickest_by(terrain, trees, 0, [], dogs)?.arrival == 5
   expect quickest_by(terrain, trees, 0, [], luggage)?.arrival == 4
@@ -50,17 +51,17 @@ test "the route by a given trail may be slower than the quickest, or closed" {
 
 test "no trail leads on from a dry pool or the river" {
   var terrain = small_terrain()
-  expect quickest_by(terrain, dogs, 2, [], river)?.arrival == 4
-  expect quickest_by(terrain, dogs, 3, [], river) is none
+  expect quickest_by(terrain, dogs, 2, [], small_river)?.arrival == 4
+  expect quickest_by(terrain, dogs, 3, [], small_river) is none
   terrain.waterholes[dogs].last_day = 9
-  expect quickest_by(terrain, river, 0, [], dogs) is none
+  expect quickest_by(terrain, small_river, 0, [], dogs) is none
 }
 
 test "the route by a given trail may turn back, on another word" {
   var terrain = small_terrain()
   terrain.waterholes[dogs].last_day = 9
   plan = quickest_by(terrain, luggage, 1, ["box"], trees) else panic("no route")
-  expect plan.route.map(crossing => crossing.to) == [trees, luggage, dogs, river]
+  expect plan.route.map(crossing => crossing.to) == [trees, luggage, dogs, small_river]
   expect plan.route[..2].map(crossing => crossing.word) == ["case", "key"] and plan.arrival == 6
 }
 

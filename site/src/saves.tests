@@ -1,8 +1,11 @@
 // What one tab finds again after a reload or a visit to another land, even if a save is damaged.
 import test_tabs { css, open_blank_tab, open_tab }
 import ./test_helpers/page {
-  army, dogs, farms, go_to, guess, houses, luggage, luggage_in_land_2, money, river, ships, text_of,
-  tile, total, trees, walk, walk_quickest_route, walk_slow_route,
+  go_to, guess, text_of, tile, total, walk, walk_along, walk_quickest_route, walk_slow_route,
+  walk_to_dry_pool,
+}
+import ./test_helpers/places {
+  army, dogs, farms, houses, luggage, luggage_in_land_2, river, ships, trees,
 }
 
 with test_tabs
@@ -23,15 +26,13 @@ test "a land that's put aside keeps its crossings, names, hint and help, and its
   tab.click(css("#tile-1"))
   expect text_of(tab, "#day") == "Day 1" and text_of(tab, "#pool-{houses} .title") == "Houses"
   expect text_of(tab, "#remark").starts_with("Head for “platoon, sergeant, grenade”.")
-  for (place, word) in [(army, "kit"), (farms, "field"), (river, "fork")] { walk(tab, place, word) }
+  walk_along(tab, [(army, "kit"), (farms, "field"), (river, "fork")])
   expect tab.is_visible("The river, in 7 days") and tab.count(css(".earned")) == 2
 }
 
 test "a herd is still stranded, or at the river, when you come back" {
   tab = open_tab("/")
-  for (place, word) in [(dogs, "bark"), (houses, "shed"), (money, "pool")] {
-    walk(tab, place, word)
-  }
+  walk_to_dry_pool(tab)
 
   go_to(tab, 1, season: :dry)
   go_to(tab, 1)
@@ -94,7 +95,7 @@ test "a reload keeps the day, the spent words, the guesses, the hint's cost and 
   walk(tab, trees, "trunk")
   expect text_of(tab, "#word-mistake") == "TRUNK is spent. Each word works once."
 
-  for (place, word) in [(army, "kit"), (farms, "field"), (river, "fork")] { walk(tab, place, word) }
+  walk_along(tab, [(army, "kit"), (farms, "field"), (river, "fork")])
   expect text_of(tab, ".earned") == "Reached the river | By the quickest route"
   tab.click("Next land")
   tab.reload()

@@ -1,9 +1,9 @@
 // Tabs that play one game, and catch up after sleeping or missing a save.
 import test_tabs { css, open_tab }
 import ./test_helpers/page {
-  army, farms, go_to, luggage, luggage_in_land_2, pick, river, text_of, total, walk,
-  walk_quickest_route, walk_slow_route,
+  go_to, pick, text_of, total, walk, walk_along, walk_quickest_route, walk_slow_route,
 }
+import ./test_helpers/places { army, farms, luggage, luggage_in_land_2, river }
 
 with test_tabs
 
@@ -49,7 +49,7 @@ test "a tab that slept wakes in the land that the other went on to, and they sha
   expect text_of(second, "#atlas") == "After the rains, land 2"
   expect text_of(second, "#day") == "Day 1"
 
-  for (place, word) in [(3, "chest"), (6, "file"), (river, "stream")] { walk(second, place, word) }
+  walk_along(second, [(3, "chest"), (6, "file"), (river, "stream")])
   for tab in [first, second] {
     expect tab.is_visible("The river, in 6 days")
     tab.click(css("#atlas"))

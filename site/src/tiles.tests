@@ -1,7 +1,8 @@
 import test_tabs { BrowserTab, css, open_blank_tab, open_tab }
 import ./test_helpers/page {
-  dogs, go_to, houses, money, text_of, tile, total, walk, walk_quickest_route, walk_slow_route,
+  go_to, text_of, tile, total, walk, walk_quickest_route, walk_slow_route, walk_to_dry_pool,
 }
+import ./test_helpers/places { dogs }
 
 with test_tabs
 
@@ -14,9 +15,7 @@ test "a tile shows its best's stars, beside the mark of a later journey" {
   tab = open_tab("/")
   walk_slow_route(tab)
   tab.click("Start over")
-  for (place, word) in [(dogs, "bark"), (houses, "shed"), (money, "pool")] {
-    walk(tab, place, word)
-  }
+  walk_to_dry_pool(tab)
 
   expect tab.is_visible("The herd is stranded") and text_of(tab, "#day") == "Day 4"
   tab.click(css("#atlas"))

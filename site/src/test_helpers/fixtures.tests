@@ -1,10 +1,9 @@
+// A land that's small enough to work out by hand. Its first three places are those of land 1.
 import ../land { Land }
 import ../terrain { Terrain, Trail, Waterhole }
+import ./places { dogs, luggage, trees }
 
-pub const trees = 0
-pub const luggage = 1
-pub const dogs = 2
-pub const river = 3
+pub const small_river = 3
 
 // The way round by luggage takes 4 days. The straight trail to dogs gets there a day too late.
 pub fn small_terrain() -> Terrain {
@@ -19,7 +18,7 @@ pub fn small_terrain() -> Terrain {
       Trail { a: trees, b: luggage, days: 1 },
       Trail { a: trees, b: dogs, days: 3 },
       Trail { a: dogs, b: luggage, days: 1 },
-      Trail { a: dogs, b: river, days: 2 },
+      Trail { a: dogs, b: small_river, days: 2 },
     ],
   }
 }

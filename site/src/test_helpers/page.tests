@@ -1,21 +1,8 @@
-// Steps for the page tests, which play the first land. Its quickest route takes 7 days, by luggage,
-// army and farms. Houses is a dead end, and money is dry before anyone can get there.
-import test_tabs { BrowserTab, css }
-import ./drawn { Move }
+// Steps for the page tests, and questions about what the page shows. The routes are in land 1.
+import test_tabs { BrowserTab, css, role }
 import ../seasons { Season }
-
-pub const trees = 0
-pub const luggage = 1
-pub const dogs = 2
-pub const army = 3
-pub const ships = 4
-pub const houses = 5
-pub const farms = 6
-pub const money = 7
-pub const river = 8
-
-// In land 2, KIT leads from the start to here.
-pub const luggage_in_land_2 = 1
+import ./drawn { Move }
+import ./places { army, dogs, farms, houses, luggage, money, river, ships }
 
 // This uses the keyboard, since a click on the map needs Chromium, which is much slower.
 pub fn pick(tab: BrowserTab, place: Int) { tab.press_in(css("#pool-{place}"), "enter") }
@@ -26,25 +13,34 @@ pub fn walk(tab: BrowserTab, place: Int, word: Str) {
   tab.press("enter")
 }
 
+pub fn walk_along(tab: BrowserTab, route: [(Int, Str)]) {
+  for (place, word) in route { walk(tab, place, word) }
+}
+
 pub fn walk_quickest_route(tab: BrowserTab, first_word: Str = "trunk") {
-  walk(tab, luggage, first_word)
-  walk(tab, army, "kit")
-  walk(tab, farms, "field")
-  walk(tab, river, "fork")
+  walk_along(tab, [(luggage, first_word), (army, "kit"), (farms, "field"), (river, "fork")])
 }
 
 // This takes 8 days.
 pub fn walk_slow_route(tab: BrowserTab) {
-  walk(tab, dogs, "bark")
-  walk(tab, ships, "dock")
-  walk(tab, farms, "yard")
-  walk(tab, river, "fork")
+  walk_along(tab, [(dogs, "bark"), (ships, "dock"), (farms, "yard"), (river, "fork")])
+}
+
+// This strands the herd on day 4.
+pub fn walk_to_dry_pool(tab: BrowserTab) {
+  walk_along(tab, [(dogs, "bark"), (houses, "shed"), (money, "pool")])
 }
 
 pub fn guess(tab: BrowserTab, place: Int, subject: Str) {
   pick(tab, place)
   tab.type("What is this waterhole’s subject?", subject)
   tab.press("enter")
+}
+
+// Presses the hint button, whose label has to name this step, and returns what she then says.
+pub fn ask(tab: BrowserTab, step: Str) -> Text {
+  tab.click("Hint: {step}")
+  text_of(tab, "#remark")
 }
 
 pub fn make_move_on_page(tab: BrowserTab, move: Move) {
@@ -80,6 +76,14 @@ pub fn tile(tab: BrowserTab, number: Int) -> Text {
 
 pub fn total(tab: BrowserTab, season: Season = :early) -> Text {
   text_of(tab, "#season-{season.name} .total")
+}
+
+// Counts every alert about saving, each of which has to be the panel's own.
+pub fn save_warnings(tab: BrowserTab) -> Int {
+  count = tab.count(role(:alert), showing: "be saved")
+  warning = "Your changes couldn’t be saved on this device."
+  expect tab.count(css("aside > .alert.danger"), showing: warning) == count
+  count
 }
 
 pub fn text_of(tab: BrowserTab, selector: Str) -> Text { tab.texts(css(selector)).join(" | ") }
