@@ -1,36 +1,26 @@
 // Plays drawn moves in drawn lands, both on the page and on a Game, whose rules are proved. What
 // the page should then show is worked out here, without the help of wording.stet.
-import json
-import random
 import test_tabs { BrowserTab, css, open_tab }
 import unicode
-import ./bookmark { Bookmark }
 import ./game { Game }
-import ./generator { generate }
 import ./lexicon { normalize, shared_words }
-import ./seasons { LandId }
-import ./test_helpers/drawn { Move, draw_land, draw_move, hidden_places, make_move, note_given }
-import ./test_helpers/page { make_move_on_page, text_of }
+import ./test_helpers/drawn { DrawnGame, Move, hidden_places }
+import ./test_helpers/page { expect_saved, make_move_on_page, open_tab_in, text_of }
+
+with test_tabs
 
 const question_mark = ".emblem path[d*='M9.09 9a3 3 0 0 1 5.83 1']"
 
 // A game takes a few seconds on the page, so the seeds are counted out and not generated.
-test "the page shows a drawn game as it is, and no hidden subject, even after a reload"
-    with test_tabs {
+test "the page shows a drawn game as it is, and no hidden subject, even after a reload" {
   set_time_limit(2m)
-  var rng = random.new(each(0..24))
-  id = draw_land(edit rng)
-  var game = Game(generate(id)), moves = List<Move>(), given = List<Text>()
-  tab = open_tab("/")
-  tab.store(:local, "journey", json.encode(Bookmark { land: id }))
-  tab.reload()
+  var drawn = DrawnGame(each(0..24))
+  tab = open_tab_in(drawn.id)
 
   for _ in 0..14 {
-    move = draw_move(game, edit rng)
-    moves.push(move)
-    day_before = game.journey.day
-    make_move(edit game, move)
-    note_given(edit given, game)
+    day_before = drawn.game.journey.day
+    move = drawn.step()
+    DrawnGame { id, game, moves, given, .. } = copy drawn
     closed = closed_trail(game, move)
     chosen = match move {
       :cross(place, _) | :guess(place, _) if game.journey.day == day_before => some(place)
@@ -50,7 +40,7 @@ test "the page shows a drawn game as it is, and no hidden subject, even after a 
     expect_hint_button(tab, game, chosen)
     expect_saved(tab, id, game)
 
-    if rng.chance(0.15) {
+    if drawn.rng.chance(0.15) {
       tab.reload()
       expect text_of(tab, "#atlas") == "{id.season.title}, land {id.number}"
       expect_map(tab, game)
@@ -59,47 +49,36 @@ test "the page shows a drawn game as it is, and no hidden subject, even after a 
   }
 }
 
-test "no move is lost, whichever tab it's made in" with test_tabs {
+test "no move is lost, whichever tab it's made in" {
   set_time_limit(2m)
-  var rng = random.new(each(100..104))
-  id = draw_land(edit rng)
-  var game = Game(generate(id)), given = List<Text>()
-  tabs = [open_tab("/"), open_tab("/")]
-  tabs[0].store(:local, "journey", json.encode(Bookmark { land: id }))
-  for tab in tabs { tab.reload() }
+  var drawn = DrawnGame(each(100..104))
+  tabs = [open_tab_in(drawn.id), open_tab("/")]
 
   for _ in 0..14 {
-    move = draw_move(game, edit rng)
-    make_move(edit game, move)
-    note_given(edit given, game)
-    make_move_on_page(tabs[rng.below(tabs.size)], move)
-    expect_saved(tabs[0], id, game)
+    move = drawn.step()
+    make_move_on_page(tabs[drawn.rng.below(tabs.size)], move)
+    expect_saved(tabs[0], drawn.id, drawn.game)
     for tab in tabs {
-      expect_map(tab, game)
-      expect_panel(tab, game, given)
+      expect_map(tab, drawn.game)
+      expect_panel(tab, drawn.game, drawn.given)
     }
   }
 }
 
-test "a tile is under way exactly when its game is unfinished and isn't as it began"
-    with test_tabs {
+test "a tile is under way exactly when its game is unfinished and isn't as it began" {
   set_time_limit(2m)
-  var rng = random.new(each(200..206))
-  id = draw_land(edit rng)
-  fresh = Game(generate(id))
-  var game = copy fresh
-  tab = open_tab("/")
-  tab.store(:local, "journey", json.encode(Bookmark { land: id }))
+  var drawn = DrawnGame(each(200..206))
+  named_at_first = drawn.game.named.size
+  tab = open_tab_in(drawn.id)
 
   for _ in 0..14 {
+    game = drawn.game
     tab.click(css("#atlas"))
-    has_more = game.journey.stops.size > 1 or game.named.size > fresh.named.size or game.was_helped
-    expect tab.has_text(css("#tile-{id.number}"), "under way")
+    has_more = game.journey.stops.size > 1 or game.named.size > named_at_first or game.was_helped
+    expect tab.has_text(css("#tile-{drawn.id.number}"), "under way")
       == (has_more and game.journey.stage() != :arrived)
     tab.click("Cancel")
-    move = draw_move(game, edit rng)
-    make_move(edit game, move)
-    make_move_on_page(tab, move)
+    make_move_on_page(tab, drawn.step())
   }
 }
 
@@ -223,11 +202,6 @@ fn expect_hint(tab: BrowserTab, game: Game, to: Int) {
   ends = [min(game.journey.at, to), max(game.journey.at, to)]
   label = tab.attribute(css(".trail.hinted"), "aria-label") else ""
   expect label.starts_with("{ends.map(place => shown_name(game, place)).join(" to ")}: ")
-}
-
-fn expect_saved(tab: BrowserTab, id: LandId, game: Game) {
-  text = tab.stored(:local, "journey/{id.season.name}/{id.number}") else ""
-  expect json.decode<Bookmark>(text).resume() == game
 }
 
 fn expect_no_hidden_subject(tab: BrowserTab, game: Game, moves: [Move]) {

@@ -1,8 +1,7 @@
-import random
 import ./generator { generate }
 import ./lexicon { shared_words }
 import ./seasons { LandId }
-import ./test_helpers/drawn { draw_land, draw_move, make_move }
+import ./test_helpers/drawn { wander }
 
 test "after any wandering, hints lead to the river on the day they promise" (
   id: LandId,
@@ -42,9 +41,7 @@ fn try_every_word(game: Game, to: Int) -> (Int, Text)? {
 
 test "each trail's hint has the day and the word that trying all of its words finds" (seed: u32) {
   set_time_limit(2m)
-  var rng = random.new(seed)
-  var game = Game(generate(draw_land(edit rng)))
-  for _ in 0..rng.below(8) { make_move(edit game, draw_move(game, edit rng)) }
+  var game = wander(seed, 8).game
 
   for to in game.journey.land.terrain.neighbors(game.journey.at) {
     expected = try_every_word(game, to)

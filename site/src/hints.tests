@@ -72,7 +72,8 @@ test "a riddle is still there after a right guess" {
 
 test "reading a riddle back doesn't uncover the waterhole that it leads to" {
   tab = open_tab("/")
-  tab.store(:local, "journey", `{"land":{"number":23},"crossings":[{"to":1,"word":"cell"}]}`)
+  go_to(tab, 23)
+  walk(tab, 1, "cell")
   tab.click("Hint: which way?")
   tab.click("Hint: a riddle")
   guess(tab, 3, text_of(tab, "#remark"))

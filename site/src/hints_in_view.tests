@@ -1,10 +1,7 @@
 // Asks for hints in small windows, where the hint button and her reply don't fit together. A click
 // scrolls to its button, as a player would.
-import random
 import test_tabs { BrowserTab, css, open_blank_tab }
-import ./game { Game }
-import ./generator { generate }
-import ./test_helpers/drawn { draw_land, draw_move, make_move }
+import ./test_helpers/drawn { DrawnGame }
 import ./test_helpers/page { ask, go_to, make_move_on_page, pick, text_of, walk, walk_along }
 import ./test_helpers/places { army, dogs, farms, houses, luggage, money, river, ships }
 
@@ -92,17 +89,14 @@ test "her longest kind of reply shows from its beginning, whether or not it fits
 
 test "every reply to the hint button is in view, in a drawn game in drawn windows" {
   set_time_limit(5m)
-  var rng = random.new(each(0..6))
-  id = draw_land(edit rng)
-  var game = Game(generate(id))
+  var drawn = DrawnGame(each(0..6))
   tab = open_window(1280, 800)
-  go_to(tab, id.number, season: id.season)
+  go_to(tab, drawn.id.number, season: drawn.id.season)
 
   for _ in 0..30 {
-    move = draw_move(game, edit rng)
-    make_move(edit game, move)
-    height = rng.between(320, if rng.chance(0.7) { 400 } else { 900 })
-    tab.resize(rng.between(320, 1400), height)
+    move = drawn.step()
+    height = drawn.rng.between(320, if drawn.rng.chance(0.7) { 400 } else { 900 })
+    tab.resize(drawn.rng.between(320, 1400), height)
     make_move_on_page(tab, move)
     if move is :ask(_) { expect_reply_in_view(tab, height, should_fit: none) }
   }

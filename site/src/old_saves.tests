@@ -1,7 +1,10 @@
 // What older pages saved: a single journey under the key "journey", and hints with no trail.
+import json
 import test_tabs { css, open_blank_tab, open_tab }
+import ./bookmark { Bookmark }
+import ./test_helpers/drawn { DrawnGame, wander }
 import ./test_helpers/page {
-  go_to, text_of, walk, walk_along, walk_quickest_route, walk_slow_route,
+  expect_saved, go_to, text_of, walk, walk_along, walk_quickest_route, walk_slow_route,
 }
 import ./test_helpers/places { army, dogs }
 
@@ -91,4 +94,21 @@ test "a riddle that was saved with no trail opens as it was left, and goes on" {
     == "Here: an evergreen for hedges There: what a hat is carried in B _ _"
   tab.click("Hint: the word")
   expect text_of(tab, "#remark") == "Ah, I have it. The word is BOX."
+}
+
+test "an old save in any land takes every tab there, whether it's heard or found on loading" {
+  set_time_limit(2m)
+  DrawnGame { id, game, .. } = wander(each(0..6), 12)
+  is_heard = each(true, false)
+  tabs = [open_tab("/"), open_tab("/")]
+  tabs[0].store(:local, "journey", json.encode(Bookmark(id, game)), is_heard: is_heard)
+  if not is_heard { tabs[0].reload() }
+
+  for tab in tabs {
+    expect text_of(tab, "#atlas") == "{id.season.title}, land {id.number}"
+    expect text_of(tab, ".journal h3") == game.journey.spent.join(" | ").upper_ascii()
+  }
+
+  expect_saved(tabs[0], id, game)
+  expect tabs[0].stored(:local, "journey") is none
 }

@@ -1,6 +1,7 @@
 // Draws the moves of a player who wanders, guesses, blunders and asks for hints, in any land.
 import random { Rng }
 import ../game { Game }
+import ../generator { generate }
 import ../lexicon { entries, is_listed, shared_words }
 import ../seasons { LandId, Season, land_count }
 import ../subjects { Subject }
@@ -11,8 +12,35 @@ pub type Move =
   | ask(picked: Int?)
   | start_over
 
-pub fn draw_land(edit rng: Rng) -> LandId {
-  LandId { season: one_of(edit rng, Season.all), number: rng.between(1, land_count) }
+// A game in a drawn land. `given` has each word that a hint has given along the way.
+pub data DrawnGame {
+  rng: Rng,
+  id: LandId,
+  game: Game,
+  moves: List<Move> = [],
+  given: List<Text> = [],
+}
+
+pub fn DrawnGame.new(seed: Int) -> DrawnGame {
+  var rng = random.new(seed)
+  id = LandId { season: one_of(edit rng, Season.all), number: rng.between(1, land_count) }
+  DrawnGame { rng, id, game: Game(generate(id)) }
+}
+
+// Draws a move, makes it, and returns it.
+pub fn DrawnGame.step(edit self) -> Move {
+  move = draw_move(@game, edit @rng)
+  make_move(edit @game, move)
+  note_given(edit @given, @game)
+  @moves.push(move)
+  move
+}
+
+// Returns a drawn game that has had fewer moves than `limit`.
+pub fn wander(seed: Int, limit: Int) -> DrawnGame {
+  var drawn = DrawnGame(seed)
+  for _ in 0..drawn.rng.below(limit) { _ = drawn.step() }
+  drawn
 }
 
 // The move is one that the page offers, though the rules may refuse it.

@@ -1,6 +1,9 @@
 // Steps for the page tests, and questions about what the page shows. The routes are in land 1.
-import test_tabs { BrowserTab, css, role }
-import ../seasons { Season }
+import json
+import test_tabs { BrowserTab, css, open_tab, role }
+import ../bookmark { Bookmark }
+import ../game { Game }
+import ../seasons { LandId, Season }
 import ./drawn { Move }
 import ./places { army, dogs, farms, houses, luggage, money, river, ships }
 
@@ -67,6 +70,12 @@ pub fn go_to(tab: BrowserTab, number: Int, season: Season = :early) {
   tab.click("Set out")
 }
 
+pub fn open_tab_in(id: LandId) -> BrowserTab {
+  tab = open_tab("/")
+  go_to(tab, id.number, season: id.season)
+  tab
+}
+
 // These two read "Choose a land", which has to be open. A tile gives the stars that are drawn on
 // it and then its mark, as in "2 under way".
 pub fn tile(tab: BrowserTab, number: Int) -> Text {
@@ -84,6 +93,11 @@ pub fn save_warnings(tab: BrowserTab) -> Int {
   warning = "Your changes couldn’t be saved on this device."
   expect tab.count(css("aside > .alert.danger"), showing: warning) == count
   count
+}
+
+pub fn expect_saved(tab: BrowserTab, id: LandId, game: Game) {
+  text = tab.stored(:local, "journey/{id.season.name}/{id.number}") else ""
+  expect json.decode<Bookmark>(text).resume() == game
 }
 
 pub fn text_of(tab: BrowserTab, selector: Str) -> Text { tab.texts(css(selector)).join(" | ") }
