@@ -2,7 +2,9 @@ import json
 import test_tabs { css, open_tab }
 import ./bookmark { Bookmark }
 import ./generator { generate }
-import ./test_helpers/page { go_to, guess, text_of, walk, walk_quickest_route }
+import ./test_helpers/page {
+  go_to, guess, open_tab_in, text_of, walk, walk_along, walk_quickest_route,
+}
 import ./test_helpers/places { luggage, ships }
 
 with test_tabs
@@ -79,4 +81,15 @@ test "the focus goes into the next land, however that land was left" {
   walk_quickest_route(tab)
   tab.press_in(button, "enter")
   expect tab.count(css(".journal li")) == steps and tab.is_focused(css("aside h2"))
+}
+
+test "the hardest season leads on to its next land, and to nothing harder" {
+  tab = open_tab_in(LandId { season: :drought, number: 321 })
+  walk_along(tab, [
+    (2, "basket"), (4, "bark"), (7, "cone"), (10, "diamond"), (13, "contract"), (15, "bar"),
+  ])
+  expect tab.is_visible("The river, in 8 days") and tab.count(css(".earned")) == 3
+  expect tab.is_visible("Start over") and not tab.is_visible("Harder")
+  tab.click("Next land")
+  expect text_of(tab, "#atlas") == "The great drought, land 322"
 }

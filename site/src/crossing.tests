@@ -119,3 +119,11 @@ test "a waterhole with no trail from here takes no word" {
   tab.press_in(css("#pool-{farms}"), "enter")
   expect text_of(tab, "#outlook") == "No trail from here" and tab.count(css("#word")) == 0
 }
+
+test "Space picks a pool, and picking the herd's own goes back to all the trails" {
+  tab = open_tab("/")
+  tab.press_in(css("#pool-{dogs}"), "space")
+  expect text_of(tab, ".overlap p") == "Trees | Dogs"
+  pick(tab, trees)
+  expect tab.is_visible("Where next?") and tab.count(css(".pool.chosen")) == 0
+}

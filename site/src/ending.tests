@@ -1,6 +1,6 @@
 import test_tabs { css, open_tab }
 import ./test_helpers/page {
-  go_to, pick, text_of, walk, walk_along, walk_quickest_route, walk_slow_route,
+  go_to, pick, text_of, walk, walk_along, walk_quickest_route, walk_slow_route, walk_to_dry_pool,
 }
 import ./test_helpers/places { army, dogs, farms, luggage, money, river, ships }
 
@@ -127,4 +127,33 @@ test "a word that she gave in another land costs nothing here" {
   tab.store(:local, "given/dry/1", `["trunk"]`)
   walk_quickest_route(tab)
   expect tab.count(css(".earned")) == 3
+}
+
+test "Start over isn't offered on day 0, even after a hint" {
+  tab = open_tab("/")
+  expect not tab.is_visible("Start over")
+  tab.click(css("#hint"))
+  expect not tab.is_visible("Start over")
+  walk(tab, luggage, "trunk")
+  expect tab.is_visible("Start over")
+}
+
+test "the panel says how far the river is, and she greets it" {
+  tab = open_tab("/")
+  walk_along(tab, [(luggage, "trunk"), (army, "kit"), (farms, "field")])
+  pick(tab, river)
+  expect text_of(tab, "#outlook") == "2 days to the river"
+  walk(tab, river, "fork")
+  expect text_of(tab, "#remark") == "FORK! Smell that, little ones? It is the river."
+}
+
+test "a stranded herd can't guess or ask, and her memory has the word that stranded it" {
+  tab = open_tab("/")
+  walk_to_dry_pool(tab)
+  expect text_of(tab, "#remark") == "POOL was a good word, but there is only dust here."
+  pick(tab, farms)
+  expect tab.is_visible("The herd is stranded") and tab.count(css("#guess, #hint")) == 0
+  tab.click("Her memory")
+  expect text_of(tab, "dialog h3") == "BARK | POOL | SHED"
+  expect text_of(tab, "#tally") == "You’ve found 3 of her 532 words."
 }

@@ -1,5 +1,6 @@
 // What one tab finds again after a reload or a visit to another land, even if a save is damaged.
 import test_tabs { css, open_blank_tab, open_tab }
+import ./seasons { Season }
 import ./test_helpers/page {
   go_to, guess, text_of, tile, total, walk, walk_along, walk_quickest_route, walk_slow_route,
   walk_to_dry_pool,
@@ -139,4 +140,46 @@ test "a save that's damaged or breaks the rules starts afresh" {
   tab.reload()
   expect text_of(tab, "#day") == "Day 0" and tab.is_visible("Hint: which way?")
   expect text_of(tab, ".pool .title") == "Trees | Luggage | Dogs | Rivers"
+}
+
+test "if the current land can't be read, the page opens in land 1 and loses no journey" {
+  tab = open_tab("/")
+  walk_quickest_route(tab)
+  go_to(tab, 2)
+  walk(tab, luggage_in_land_2, "kit")
+  tab.store(:local, "land", "nonsense", is_heard: false)
+  tab.reload()
+  expect text_of(tab, "#atlas") == "After the rains, land 1"
+  expect tab.is_visible("The river, in 7 days")
+  go_to(tab, 2)
+  expect text_of(tab, ".journal h3") == "KIT"
+}
+
+test "a key that names no land is neither counted nor erased" {
+  keys = ["best/early/0", "best/early/501", "best/wet/1", "best/early/2/x"]
+  best = `{"stars":3,"days":7}`
+  tab = open_tab("/")
+  for key in keys { tab.store(:local, key, best) }
+  tab.reload()
+  walk(tab, luggage, "trunk")
+  tab.click(css("#atlas"))
+  for season in Season.all {
+    expect total(tab, season: season) == "0 of 500 lands, 0 stars"
+  }
+
+  for key in keys { expect tab.stored(:local, key) == best }
+}
+
+test "a journey belongs to the land in its key, whichever land its text names" {
+  tab = open_tab("/")
+  tab.store(
+    :local,
+    "journey/early/2",
+    `{"land":{"season":"dry","number":9},"crossings":[{"to":1,"word":"kit"}]}`,
+  )
+  tab.reload()
+  go_to(tab, 2)
+  expect text_of(tab, "#day") == "Day 1" and text_of(tab, ".journal h3") == "KIT"
+  go_to(tab, 9, season: :dry)
+  expect text_of(tab, "#day") == "Day 0"
 }
