@@ -178,9 +178,10 @@ in site/src.
 | Words | meanings.txt, subjects, lexicon |
 | Rules | terrain, routes, land, journey, game, bookmark, record |
 | Making lands | seasons, layout, generator |
-| State and sentences | play, saves, wording, secrecy |
+| Saving | saves, shelf, backlog, memory |
+| State and sentences | play, wording, secrecy |
 | The map | map, scenery, trails, pool, herd, emblems |
-| The rest of the page | app, panel, crossing, guessing, ending, journal, atlas, tiles, memory |
+| The rest of the page | app, panel, crossing, guessing, ending, journal, atlas, tiles, memory_sheet |
 
 To add a word, add a line to meanings.txt, in alphabetical order. Its meanings mustn't use the word
 or any name of its subjects. Lands are made from the table, so a new word can change them and fail

@@ -3,7 +3,7 @@ import ./atlas { Atlas }
 import ./game { Game }
 import ./lexicon { normalize }
 import ./map { LandMap }
-import ./memory { WordBook }
+import ./memory_sheet { MemorySheet }
 import ./panel { Panel }
 import ./play
 import ./saves { Saves }
@@ -36,6 +36,6 @@ view Page() {
       <Panel/>
     </main>
     if @shows_atlas { <Atlas on.close={@shows_atlas = false}/> }
-    if @shows_memory { <WordBook on.close={@shows_memory = false}/> }
+    if @shows_memory { <MemorySheet on.close={@shows_memory = false}/> }
   </div>
 }

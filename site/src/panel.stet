@@ -12,7 +12,7 @@ import ./wording { outlook, place_name }
 pub view Panel() {
   <aside tabindex="-1">
     <Matriarch/>
-    if play.has_failed_to_save {
+    if play.needs_save_warning {
       <p class="alert danger" role="alert">"Your changes couldn’t be saved on this device."</p>
     }
     if play.chosen is some(place) {

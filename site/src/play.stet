@@ -3,8 +3,9 @@ import storage
 import ./bookmark { Bookmark }
 import ./game { Game }
 import ./lexicon { normalize }
-import ./saves { Saves, old_key }
+import ./saves { Saves }
 import ./seasons { LandId }
+import ./shelf { old_key }
 import ./wording
 
 // A tab that still runs the old page may save here at any time.
@@ -13,7 +14,7 @@ live old_save = storage.slot(old_key, Bookmark {}, on.outside_change: adopt_old_
 var saves = Saves.open(@old_save.found)
 
 // The saves say which land is being played, so every tab plays the same game.
-live other_tabs = storage.watch("", on.outside_change: catch_up())
+live other_tabs = storage.watch("", on.outside_change: follow_other_tabs())
 
 pub var land_id = @saves.current
 pub var game = @saves.record.resume(@land_id)
@@ -28,18 +29,18 @@ pub var remark: Text = wording.remark(@game)
 pub var is_new_best = false
 
 pub live record = @saves.record
-pub live remembered = @saves.remembered
+pub live remembered = @saves.memory.words
 pub live chapter = @record.chapter(@land_id)
 pub live journey = @game.journey
 pub live terrain = @journey.land.terrain
 pub live is_cut_off = @journey.way_on() is none
-pub live has_failed_to_save = @saves.has_failed
+pub live needs_save_warning = @saves.backlog.needs_warning
 
 // A tab that the browser has frozen doesn't hear of another's saves.
 task watch_for_waking {
   loop {
     await Window.wait_for(["visibilitychange", "pageshow"])
-    catch_up()
+    follow_other_tabs()
     @old_save.read_again()
   }
 }
@@ -55,7 +56,7 @@ pub fn cross(to: Int, typed: Str) {
 
   @game.cross(to, typed)
   @saves.remember(normalize(typed))
-  settle()
+  reset_panel_and_save()
 }
 
 // Returns whether the guess was right.
@@ -68,7 +69,7 @@ pub fn guess(place: Int, typed: Str) -> Bool {
 
 pub fn ask_for_hint() {
   if @game.ask_for_hint(@chosen) {
-    settle()
+    reset_panel_and_save()
   } else if @chosen is some(place) {
     @remark = wording.no_way_by(@game, place)
   }
@@ -76,35 +77,31 @@ pub fn ask_for_hint() {
 
 pub fn start_over() {
   @game = @game.restarted()
-  settle()
+  reset_panel_and_save()
 }
 
 pub fn set_out(id: LandId) {
-  _ = @saves.catch_up()
   @land_id = id
-  @game = @saves.record.resume(id)
-  settle()
+  @game = @saves.latest_game(id)
+  reset_panel_and_save()
 }
 
-fn catch_up() {
-  if @saves.catch_up() { follow_saves() }
-  @saves.recheck_failure()
+fn follow_other_tabs() {
+  if @saves.catch_up() { load_current_game() }
 }
 
 fn adopt_old_save() {
-  bookmark = @old_save.found else return
-  _ = @saves.catch_up()
-  @saves.adopt(bookmark)
-  follow_saves()
+  @saves.adopt(@old_save.found else return)
+  load_current_game()
 }
 
-fn follow_saves() {
+fn load_current_game() {
   @land_id = @saves.current
   @game = @saves.record.resume(@land_id)
   reset_panel()
 }
 
-fn settle() {
+fn reset_panel_and_save() {
   reset_panel()
   save()
 }
@@ -117,8 +114,4 @@ fn reset_panel() {
 
 fn hinted_place(game: Game) -> Int? { game.hint?.next_crossing().to }
 
-// This tab may have missed another's saves, which it mustn't write over unread.
-fn save() {
-  _ = @saves.catch_up()
-  @is_new_best = @saves.keep(@land_id, @game)
-}
+fn save() { @is_new_best = @saves.keep(@land_id, @game) }
