@@ -3,7 +3,7 @@ import json { Json }
 import ./journey { Journey }
 import ./land { Land }
 import ./lexicon { is_listed, normalize }
-import ./routes { Plan, is_best_on_its_trail, is_open, none_is_sooner }
+import ./routes { Plan, Position, after, is_best_on_its_trail, is_open, none_is_sooner }
 import ./terrain { Crossing, start }
 
 // Each hint about one trail tells more than the last.
@@ -42,13 +42,8 @@ pub type Game {
   // same trail is quicker, or as quick on a word that's earlier in the alphabet.
   claim if @hint is some(hint) {
     not hint.plan.route.is_empty()
-      and is_open(
-        @journey.land.terrain, @journey.at, @journey.day, @journey.spent, hint.plan.route,
-        hint.plan.arrival,
-      )
-      and is_best_on_its_trail(
-        @journey.land.terrain, @journey.at, @journey.day, @journey.spent, hint.plan,
-      )
+      and is_open(@journey.position(), hint.plan.route, hint.plan.arrival)
+      and is_best_on_its_trail(@journey.position(), hint.plan)
   }
   // A hint can be worked out again from its trail and depth, so that's all that a bookmark keeps.
   claim if @hint is some(hint) and @journey.way_by(hint.next_crossing().to) returns way {
@@ -182,7 +177,7 @@ pub fn Game.ask_for_hint(edit self, picked: Int?) -> Bool {
   claim every route: List<Crossing> {
     every deadline: Int {
       if not route.is_empty()
-          and is_open(terrain, before.at, before.day, before.spent, route, deadline)
+          and is_open(before.position(), route, deadline)
           and (not is_near or picked == route[0].to) {
         result
       }
@@ -197,7 +192,7 @@ pub fn Game.ask_for_hint(edit self, picked: Int?) -> Bool {
       } else if showing is some(shown) {
         hint.plan == shown.plan
       } else {
-        none_is_sooner(terrain, before.at, before.day, before.spent, hint.plan.arrival)
+        none_is_sooner(before.position(), hint.plan.arrival)
       }
   }
 
@@ -239,14 +234,7 @@ pub proof fn hint_leads_on(game: Game, hint: Hint) {
     and is_listed(next.word, terrain.subject(next.to))
     and not journey.spent.has(next.word)
   claim terrain.trail_days(journey.at, next.to) is some(days)
-    and is_open(
-      terrain,
-      next.to,
-      journey.day + days,
-      journey.spent + [next.word],
-      hint.plan.route[1..],
-      hint.plan.arrival,
-    )
+    and is_open(after(journey.position(), next, days), hint.plan.route[1..], hint.plan.arrival)
 }
 
 // Goes back to day 0. An elephant never forgets, so the places that were named stay named.
@@ -277,7 +265,7 @@ pub fn Game.stars(self, given: [Text]) -> List<Star> {
 
   // The second star goes to a herd that no route from the start could have beaten.
   claim result.has(:quickest)
-    == (has_arrived and none_is_sooner(@journey.land.terrain, start, 0, [], @journey.day))
+    == (has_arrived and none_is_sooner(Position { terrain: @journey.land.terrain }, @journey.day))
 
   // No star is counted twice.
   claim result.size == Star.all.count(star => result.has(star))

@@ -1,7 +1,7 @@
 // One walk across a land, and the rule that decides each crossing.
 import ./land { Land }
 import ./lexicon { is_listed }
-import ./routes { Plan, is_open, none_is_sooner }
+import ./routes { Plan, Position, is_open, none_is_sooner }
 import ./terrain { Crossing, Terrain, Trail, start }
 
 pub type Refusal = journey_over | no_trail | not_listed | already_used
@@ -39,7 +39,7 @@ pub type Journey {
   }
   claim 0 <= @day == day_after(@land.terrain, @stops, @spent.size)
   // However the herd has wandered, it can't beat the land's best.
-  claim none_is_sooner(@land.terrain, @at, @day, @spent, @land.best.arrival)
+  claim none_is_sooner(@position(), @land.best.arrival)
 
 pub fn Journey.new(land: Land) -> Journey {
   claim identical(result.land, land)
@@ -48,6 +48,10 @@ pub fn Journey.new(land: Land) -> Journey {
     and result.spent == []
 
   Journey { land }
+}
+
+pub fn Journey.position(self) -> Position {
+  Position { terrain: @land.terrain, at: @at, day: @day, spent: @spent }
 }
 
 pub fn Journey.stage(self) -> Stage {
@@ -108,20 +112,12 @@ pub fn Journey.cross(edit self, to: Int, word: Str) {
     day_after(@land.terrain, @stops + [to], i) == day_after(@land.terrain, @stops, i)
   }
 
-  proof routes.crossing_gains_no_time(
-    @land.terrain,
-    @at,
-    @day,
-    @spent,
-    Crossing { to, word },
-    days,
-    @land.best.arrival,
-  )
-
+  spec before = @position()
   @at = to
   @day += days
   @stops.push(to)
   @spent.push(word)
+  proof routes.crossing_gains_no_time(before, Crossing { to, word }, days, @land.best.arrival)
 }
 
 // Says that `whole` began as `part` did, and then made just the crossings in `route`.
@@ -140,7 +136,7 @@ pub spec fn goes_on(part: Journey, route: [Crossing], whole: Journey) -> Bool {
 pub fn Journey.follow(edit self, route: [Crossing]) {
   // A route that's called open really can be walked, and ends at the river in time.
   claim every deadline: Int {
-    if is_open(old @land.terrain, old @at, old @day, old @spent, route, deadline) {
+    if is_open((old self).position(), route, deadline) {
       succeeds and @stage() == :arrived and @day <= deadline
     }
   }
@@ -164,23 +160,18 @@ pub fn Journey.follow(edit self, route: [Crossing]) {
 // The route that a hint points along if no trail has been picked.
 pub fn Journey.way_on(self) -> Plan? {
   claim if result is some(plan) {
-    is_open(@land.terrain, @at, @day, @spent, plan.route, plan.arrival)
-      and none_is_sooner(@land.terrain, @at, @day, @spent, plan.arrival)
+    is_open(@position(), plan.route, plan.arrival) and none_is_sooner(@position(), plan.arrival)
   }
 
   // Nobody is told to give up while there's still a way.
   claim if result is none {
     every route: List<Crossing> {
-      every deadline: Int {
-        not is_open(@land.terrain, @at, @day, @spent, route, deadline)
-      }
+      every deadline: Int { not is_open(@position(), route, deadline) }
     }
   }
 
-  routes.quickest(@land.terrain, @at, @day, @spent)
+  routes.quickest(@position())
 }
 
 // The route that a hint about the trail to `to` points along.
-pub fn Journey.way_by(self, to: Int) -> Plan? {
-  routes.quickest_by(@land.terrain, @at, @day, @spent, to)
-}
+pub fn Journey.way_by(self, to: Int) -> Plan? { routes.quickest_by(@position(), to) }

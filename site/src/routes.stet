@@ -1,76 +1,76 @@
 // What makes a route open, and the search that finds the quickest one.
 import ./lexicon { is_listed, shared_words }
-import ./terrain { Crossing, Terrain, longest_trail, season_days }
+import ./terrain { Crossing, Terrain, longest_trail, season_days, start }
 
 const latest_arrival = season_days + longest_trail
 
-// Says that `route` takes a herd from `at` to the river by `deadline`. It follows the trails, finds
-// water at every stop, and crosses each time on an unspent word that's listed under both subjects.
-pub spec fn is_open(
-  terrain: Terrain,
-  at: Int,
-  day: Int,
-  spent: [Text],
-  route: [Crossing],
-  deadline: Int,
-) -> Bool {
-  if day > deadline or not terrain.has_place(at) { return false }
+// All that decides where a herd can still go. The defaults are those of a herd that hasn't set out.
+pub data Position { terrain: read Terrain, at: Int = start, day: Int = 0, spent: [Text] = [] }
+
+fn Position.has_water(self) -> Bool { @terrain.has_water(@at, @day) }
+
+fn Position.is_at_river(self) -> Bool { @at == @terrain.river() }
+
+// Says that `route` takes a herd to the river by `deadline`. It follows the trails, finds water at
+// every stop, and crosses each time on an unspent word that's listed under both subjects.
+pub spec fn is_open(from: Position, route: [Crossing], deadline: Int) -> Bool {
+  (terrain, at) = (from.terrain, from.at)
+  if from.day > deadline or not terrain.has_place(at) { return false }
   if at == terrain.river() { return route.is_empty() }
   next = route.first() else return false
   days = terrain.trail_days(at, next.to) else return false
 
-  day <= terrain.waterholes[at].last_day
-    and is_listed(next.word, terrain.subject(at))
-    and is_listed(next.word, terrain.subject(next.to))
-    and not spent.has(next.word)
-    and is_open(terrain, next.to, day + days, spent + [next.word], route[1..], deadline)
+  can_cross(from, next) and is_open(after(from, next, days), route[1..], deadline)
+}
+
+// The size is tested only because a Position can't hold more words than a real list can.
+spec fn can_cross(from: Position, next: Crossing) -> Bool {
+  from.day <= from.terrain.waterholes[from.at].last_day
+    and is_listed(next.word, from.terrain.subject(from.at))
+    and is_listed(next.word, from.terrain.subject(next.to))
+    and not from.spent.has(next.word)
+    and from.spent.size < Size.max_items()
+}
+
+pub spec fn after(from: Position, next: Crossing, days: Int) -> Position {
+  Position { ..from, at: next.to, day: from.day + days, spent: from.spent + [next.word] }
 }
 
 pub data Plan { route: List<Crossing>, arrival: Int }
 
 // Says that no open route reaches the river before day `soonest`.
-pub spec fn none_is_sooner(
-  terrain: Terrain,
-  at: Int,
-  day: Int,
-  spent: [Text],
-  soonest: Int,
-) -> Bool {
+pub spec fn none_is_sooner(from: Position, soonest: Int) -> Bool {
   every route: List<Crossing> {
     every deadline: Int {
-      if is_open(terrain, at, day, spent, route, deadline) { soonest <= deadline }
+      if is_open(from, route, deadline) { soonest <= deadline }
     }
   }
 }
 
 // Returns the open route that reaches the river soonest, or none if no route is open.
-pub fn quickest(terrain: Terrain, at: Int, day: Int, spent: [Text]) -> Plan? {
-  claim if result is some(plan) { is_open(terrain, at, day, spent, plan.route, plan.arrival) }
+pub fn quickest(from: Position) -> Plan? {
+  claim if result is some(plan) { is_open(from, plan.route, plan.arrival) }
   claim every route: List<Crossing> {
     every deadline: Int {
-      if is_open(terrain, at, day, spent, route, deadline) {
-        result is some(plan) and plan.arrival <= deadline
-      }
+      if is_open(from, route, deadline) { result is some(plan) and plan.arrival <= deadline }
     }
   }
 
   // Asking about the trail that it begins with gives the same route.
   claim if result is some(plan) and not plan.route.is_empty() {
-    quickest_by(terrain, at, day, spent, plan.route[0].to) == plan
+    quickest_by(from, plan.route[0].to) == plan
   }
 
-  claim if result is some(plan) and not plan.route.is_empty() {
-    is_best_on_its_trail(terrain, at, day, spent, plan)
-  }
+  claim if result is some(plan) and not plan.route.is_empty() { is_best_on_its_trail(from, plan) }
 
-  for arrival in day..=max(day, latest_arrival) {
-    if search(terrain, at, day, spent, arrival) is some(route) { return Plan { route, arrival } }
+  for arrival in from.day..=max(from.day, latest_arrival) {
+    if search(from, arrival) is some(route) { return Plan { route, arrival } }
   }
 
   prove every route: List<Crossing> {
-    every deadline: Int { not is_open(terrain, at, day, spent, route, deadline) }
+    every deadline: Int { not is_open(from, route, deadline) }
   } by {
-    ends_with_the_season(terrain, at, day, spent, route, deadline)
+    ends_with_the_season(from, route, deadline)
   }
 
   none
@@ -82,16 +82,10 @@ pub spec fn heads_for(route: [Crossing], to: Int) -> Bool {
 
 // Says that no open route that begins with the same trail arrives sooner than `plan`, or on the
 // same day by a first word that's earlier in the alphabet.
-pub spec fn is_best_on_its_trail(
-  terrain: Terrain,
-  at: Int,
-  day: Int,
-  spent: [Text],
-  plan: Plan,
-) -> Bool {
+pub spec fn is_best_on_its_trail(from: Position, plan: Plan) -> Bool {
   every route: List<Crossing> {
     every deadline: Int {
-      if is_open(terrain, at, day, spent, route, deadline) and heads_for(route, plan.route[0].to) {
+      if is_open(from, route, deadline) and heads_for(route, plan.route[0].to) {
         plan.arrival < deadline
           or (plan.arrival == deadline and plan.route[0].word <= route[0].word)
       }
@@ -100,125 +94,107 @@ pub spec fn is_best_on_its_trail(
 }
 
 // Returns the best open route that begins with the trail to `to`, or none if no such route is open.
-pub fn quickest_by(terrain: Terrain, at: Int, day: Int, spent: [Text], to: Int) -> Plan? {
+pub fn quickest_by(from: Position, to: Int) -> Plan? {
   claim if result is some(plan) {
     heads_for(plan.route, to)
-      and is_open(terrain, at, day, spent, plan.route, plan.arrival)
-      and is_best_on_its_trail(terrain, at, day, spent, plan)
-      and search_by(terrain, at, day, spent, to, plan.arrival) == plan.route
+      and is_open(from, plan.route, plan.arrival)
+      and is_best_on_its_trail(from, plan)
+      and search_by(from, to, plan.arrival) == plan.route
   }
 
   claim every route: List<Crossing> {
     every deadline: Int {
-      if is_open(terrain, at, day, spent, route, deadline) and heads_for(route, to) {
-        result is not none
-      }
+      if is_open(from, route, deadline) and heads_for(route, to) { result is not none }
     }
   }
 
-  if not terrain.has_water(at, day) or at == terrain.river() { return none }
+  if not from.has_water() or from.is_at_river() { return none }
 
-  for arrival in day..=max(day, latest_arrival) {
-    if search_by(terrain, at, day, spent, to, arrival) is some(route) {
-      return Plan { route, arrival }
-    }
+  for arrival in from.day..=max(from.day, latest_arrival) {
+    if search_by(from, to, arrival) is some(route) { return Plan { route, arrival } }
   }
 
   prove every route: List<Crossing> {
     every deadline: Int {
-      not (is_open(terrain, at, day, spent, route, deadline) and heads_for(route, to))
+      not (is_open(from, route, deadline) and heads_for(route, to))
     }
   } by {
-    ends_with_the_season(terrain, at, day, spent, route, deadline)
+    ends_with_the_season(from, route, deadline)
   }
 
   none
 }
 
-fn search(terrain: Terrain, at: Int, day: Int, spent: [Text], deadline: Int) -> List<Crossing>? {
-  claim if result is some(route) { is_open(terrain, at, day, spent, route, deadline) }
+fn search(from: Position, deadline: Int) -> List<Crossing>? {
+  claim if result is some(route) { is_open(from, route, deadline) }
   claim if result is none {
-    every route: List<Crossing> { not is_open(terrain, at, day, spent, route, deadline) }
+    every route: List<Crossing> { not is_open(from, route, deadline) }
   }
 
   claim if result is some(route) and not route.is_empty() {
-    search_by(terrain, at, day, spent, route[0].to, deadline) == route
+    search_by(from, route[0].to, deadline) == route
   }
 
   claim every route: List<Crossing> {
     if result is some(found)
         and not found.is_empty()
-        and is_open(terrain, at, day, spent, route, deadline)
+        and is_open(from, route, deadline)
         and heads_for(route, found[0].to) {
       found[0].word <= route[0].word
     }
   }
 
-  if day > deadline or not terrain.has_water(at, day) { return none }
-  if at == terrain.river() { return [] }
+  if from.day > deadline or not from.has_water() { return none }
+  if from.is_at_river() { return [] }
 
-  for to in 0..terrain.waterholes.size {
+  for to in 0..from.terrain.waterholes.size {
     invariant every route: List<Crossing> {
-      if is_open(terrain, at, day, spent, route, deadline) { route[0].to >= to }
+      if is_open(from, route, deadline) { route[0].to >= to }
     }
 
-    if search_by(terrain, at, day, spent, to, deadline) is some(route) { return route }
+    if search_by(from, to, deadline) is some(route) { return route }
   }
 
   none
 }
 
 // Looks only at the routes that begin with the trail to `to`.
-fn search_by(
-  terrain: Terrain,
-  at: Int,
-  day: Int,
-  spent: [Text],
-  to: Int,
-  deadline: Int,
-) -> List<Crossing>? {
-  proved require terrain.has_water(at, day) and at != terrain.river()
-  claim if result is some(found) {
-    is_open(terrain, at, day, spent, found, deadline) and heads_for(found, to)
-  }
+fn search_by(from: Position, to: Int, deadline: Int) -> List<Crossing>? {
+  proved require from.has_water() and not from.is_at_river()
+  claim if result is some(found) { is_open(from, found, deadline) and heads_for(found, to) }
 
   claim every route: List<Crossing> {
-    if is_open(terrain, at, day, spent, route, deadline) and heads_for(route, to) {
+    if is_open(from, route, deadline) and heads_for(route, to) {
       result is some(found) and found[0].word <= route[0].word
     }
   }
 
-  days = try terrain.trail_days(at, to)
+  days = try from.terrain.trail_days(from.at, to)
 
   // If the herd couldn't go on even after a free crossing, there's no need to try each word.
-  if search(terrain, to, day + days, spent, deadline) is none {
+  there = Position { ..from, at: to, day: from.day + days }
+  if search(there, deadline) is none {
     prove every route: List<Crossing> {
-      if is_open(terrain, at, day, spent, route, deadline) { route[0].to != to }
+      if is_open(from, route, deadline) { route[0].to != to }
     } by {
-      open_with_fewer_spent(
-        terrain,
-        to,
-        day + days,
-        spent,
-        spent + [route[0].word],
-        route[1..],
-        deadline,
-      )
+      open_with_fewer_spent(after(from, route[0], days), from.spent, route[1..], deadline)
     }
 
     return none
   }
 
-  words = shared_words(terrain.subject(at), terrain.subject(to)).sorted()
+  // The table is in order already, but that's only tested. Sorting lets the prover see that the
+  // word that's found is the first in the alphabet.
+  words = shared_words(from.terrain.subject(from.at), from.terrain.subject(to)).sorted()
   for tried, word in words {
     invariant every route: List<Crossing> {
-      if is_open(terrain, at, day, spent, route, deadline) and route[0].to == to {
+      if is_open(from, route, deadline) and route[0].to == to {
         not words[..tried].has(route[0].word)
       }
     }
 
-    if spent.has(word) { continue }
-    if search(terrain, to, day + days, spent + [word], deadline) is some(rest) {
+    if from.spent.has(word) { continue }
+    if search(Position { ..there, spent: from.spent + [word] }, deadline) is some(rest) {
       return [Crossing { to, word }] + rest
     }
   }
@@ -226,95 +202,53 @@ fn search_by(
   none
 }
 
-proof fn open_with_fewer_spent(
-  terrain: Terrain,
-  at: Int,
-  day: Int,
-  fewer: [Text],
-  spent: [Text],
-  route: [Crossing],
-  deadline: Int,
-) {
-  require every word in fewer { spent.has(word) }
-  claim if is_open(terrain, at, day, spent, route, deadline) {
-    is_open(terrain, at, day, fewer, route, deadline)
+proof fn open_with_fewer_spent(from: Position, fewer: [Text], route: [Crossing], deadline: Int) {
+  require fewer.size <= from.spent.size and every word in fewer { from.spent.has(word) }
+  claim if is_open(from, route, deadline) {
+    is_open(Position { ..from, spent: fewer }, route, deadline)
   }
 
-  if route.first() is some(next) and terrain.trail_days(at, next.to) is some(days) {
-    open_with_fewer_spent(
-      terrain,
-      next.to,
-      day + days,
-      fewer + [next.word],
-      spent + [next.word],
-      route[1..],
-      deadline,
-    )
+  if first_step(from, route) is some(there) {
+    open_with_fewer_spent(there, fewer + [route[0].word], route[1..], deadline)
   }
 }
 
 // Every pool is dry by the end of the season, so the search needn't look past it.
-proof fn ends_with_the_season(
-  terrain: Terrain,
-  at: Int,
-  day: Int,
-  spent: [Text],
-  route: [Crossing],
-  deadline: Int,
-) {
-  claim if is_open(terrain, at, day, spent, route, deadline) {
-    is_open(terrain, at, day, spent, route, max(day, latest_arrival))
-  }
+proof fn ends_with_the_season(from: Position, route: [Crossing], deadline: Int) {
+  claim if is_open(from, route, deadline) { is_open(from, route, max(from.day, latest_arrival)) }
 
-  if route.first() is some(next) and terrain.trail_days(at, next.to) is some(days) {
-    ends_with_the_season(terrain, next.to, day + days, spent + [next.word], route[1..], deadline)
-  }
+  if first_step(from, route) is some(there) { ends_with_the_season(there, route[1..], deadline) }
 }
 
-// A way on from `next.to` is also a way on from `at`, with that crossing in front.
-pub proof fn crossing_gains_no_time(
-  terrain: Terrain,
-  at: Int,
-  day: Int,
-  spent: [Text],
-  next: Crossing,
-  days: Int,
-  soonest: Int,
-) {
-  require none_is_sooner(terrain, at, day, spent, soonest)
-  require terrain.trail_days(at, next.to) == days
-  require at != terrain.river() and 0 <= day <= terrain.waterholes[at].last_day
-  require is_listed(next.word, terrain.subject(at))
-    and is_listed(next.word, terrain.subject(next.to))
-    and not spent.has(next.word)
-  claim none_is_sooner(terrain, next.to, day + days, spent + [next.word], soonest)
+// A way on from `next.to` is also a way on from here, with that crossing in front.
+pub proof fn crossing_gains_no_time(from: Position, next: Crossing, days: Int, soonest: Int) {
+  require none_is_sooner(from, soonest)
+  require from.terrain.trail_days(from.at, next.to) == days
+  require from.at != from.terrain.river() and 0 <= from.day and can_cross(from, next)
+  claim none_is_sooner(after(from, next, days), soonest)
 
   prove every route: List<Crossing> {
     every deadline: Int {
-      if is_open(terrain, next.to, day + days, spent + [next.word], route, deadline) {
-        soonest <= deadline
-      }
+      if is_open(after(from, next, days), route, deadline) { soonest <= deadline }
     }
   } by {
-    open_routes_are_short(terrain, next.to, day + days, spent + [next.word], route, deadline)
-    prove is_open(terrain, at, day, spent, [next] + route, deadline)
+    open_routes_are_short(after(from, next, days), route, deadline)
+    prove is_open(from, [next] + route, deadline)
   }
 }
 
 // Each crossing takes a day or more, and none sets out after the season.
-proof fn open_routes_are_short(
-  terrain: Terrain,
-  at: Int,
-  day: Int,
-  spent: [Text],
-  route: [Crossing],
-  deadline: Int,
-) {
-  claim if is_open(terrain, at, day, spent, route, deadline) {
-    day <= deadline and route.size <= max(0, season_days + 1 - day)
+proof fn open_routes_are_short(from: Position, route: [Crossing], deadline: Int) {
+  claim if is_open(from, route, deadline) {
+    from.day <= deadline and route.size <= max(0, season_days + 1 - from.day)
   }
 
-  if route.first() is some(next) and terrain.trail_days(at, next.to) is some(days) {
-    open_routes_are_short(terrain, next.to, day + days, spent + [next.word], route[1..], deadline)
-  }
+  if first_step(from, route) is some(there) { open_routes_are_short(there, route[1..], deadline) }
+}
+
+// Where a route's first crossing leads, if it can be made.
+spec fn first_step(from: Position, route: [Crossing]) -> Position? {
+  next = try route.first()
+  days = try from.terrain.trail_days(from.at, next.to)
+  if can_cross(from, next) { after(from, next, days) } else { none }
 }

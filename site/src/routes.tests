@@ -4,7 +4,7 @@ import ./test_helpers/fixtures { small_river, small_terrain }
 import ./test_helpers/places { dogs, luggage, trees }
 
 test "the route goes round a pool that would be dry, and may reach one on its last day" {
-  plan = quickest(small_terrain(), trees, 0, []) else panic("no route")
+  plan = quickest(Position { terrain: small_terrain() }) else panic("no route")
   expect plan.route.map(crossing => crossing.to) == [luggage, dogs, small_river]
   expect plan.arrival == 4
 }
@@ -12,16 +12,17 @@ test "the route goes round a pool that would be dry, and may reach one on its la
 test "the quickest route counts days and not crossings" {
   var terrain = small_terrain()
   terrain.waterholes[dogs].last_day = 9
-  expect quickest(terrain, trees, 0, [])?.arrival == 4
+  expect quickest(Position { terrain })?.arrival == 4
 }
 
 test "no route is open to a herd that's a day late" {
-  expect quickest(small_terrain(), trees, 1, []) is none
+  expect quickest(Position { terrain: small_terrain(), day: 1 }) is none
 }
 
 test "no route is open once a trail's words are all spent" {
-  expect quickest(small_terrain(), trees, 0, ["box", "case", "key"]) is not none
-  expect quickest(small_terrain(), trees, 0, ["box", "case", "key", "trunk"]) is none
+  expect quickest(Position { terrain: small_terrain(), spent: ["box", "case", "key"] }) is not none
+  expect quickest(Position { terrain: small_terrain(), spent: ["box", "case", "key", "trunk"] })
+    is none
 }
 
 test "a word is saved for the trail that has no other" {
@@ -35,32 +36,33 @@ test "a word is saved for the trail that has no other" {
     trails: [Trail { a: 0, b: 1, days: 1 }, Trail { a: 1, b: 2, days: 1 }],
   }
 
-  plan = quickest(terrain, 0, 0, ["order"]) else panic("no route")
+  plan = quickest(Position { terrain, spent: ["order"] }) else panic("no route")
   expect plan.route.map(crossing => crossing.word) == ["subject", "seal"]
-  expect quickest(terrain, 0, 0, ["order", "subject"]) is none
+  expect quickest(Position { terrain, spent: ["order", "subject"] }) is none
 }
 
 test "the route by a given trail may be slower than the quickest, or closed" {
   var terrain = small_terrain()
-  expect quickest_by(terrain, trees, 0, [], each(dogs, small_river, trees, -1, 4)) is none
+  expect quickest_by(Position { terrain }, each(dogs, small_river, trees, -1, 4)) is none
   terrain.waterholes[dogs].last_day = 3
-  expect quickest_by(terrain, trees, 0, [], dogs)?.arrival == 5
-  expect quickest_by(terrain, trees, 0, [], luggage)?.arrival == 4
-  expect quickest_by(terrain, trees, 0, ["box", "case", "key", "trunk"], luggage) is none
+  expect quickest_by(Position { terrain }, dogs)?.arrival == 5
+  expect quickest_by(Position { terrain }, luggage)?.arrival == 4
+  expect quickest_by(Position { terrain, spent: ["box", "case", "key", "trunk"] }, luggage) is none
 }
 
 test "no trail leads on from a dry pool or the river" {
   var terrain = small_terrain()
-  expect quickest_by(terrain, dogs, 2, [], small_river)?.arrival == 4
-  expect quickest_by(terrain, dogs, 3, [], small_river) is none
+  expect quickest_by(Position { terrain, at: dogs, day: 2 }, small_river)?.arrival == 4
+  expect quickest_by(Position { terrain, at: dogs, day: 3 }, small_river) is none
   terrain.waterholes[dogs].last_day = 9
-  expect quickest_by(terrain, small_river, 0, [], dogs) is none
+  expect quickest_by(Position { terrain, at: small_river }, dogs) is none
 }
 
 test "the route by a given trail may turn back, on another word" {
   var terrain = small_terrain()
   terrain.waterholes[dogs].last_day = 9
-  plan = quickest_by(terrain, luggage, 1, ["box"], trees) else panic("no route")
+  plan = quickest_by(Position { terrain, at: luggage, day: 1, spent: ["box"] }, trees)
+    else panic("no route")
   expect plan.route.map(crossing => crossing.to) == [trees, luggage, dogs, small_river]
   expect plan.route[..2].map(crossing => crossing.word) == ["case", "key"] and plan.arrival == 6
 }
@@ -75,7 +77,7 @@ test "a given trail's first word is passed over if the quickest way on needs it"
 
   for (spent, word, arrival) in [(0, "order", 2), (1, "subject", 2), (2, "seal", 3)] {
     words: List<Text> = ["order", "subject"]
-    plan = quickest_by(terrain, 0, 0, words[..spent], 1) else panic("no route")
+    plan = quickest_by(Position { terrain, spent: words[..spent] }, 1) else panic("no route")
     expect plan.route[0].word == word and plan.arrival == arrival
   }
 }
