@@ -174,4 +174,4 @@ pub fn Journey.way_on(self) -> Plan? {
 }
 
 // The route that a hint about the trail to `to` points along.
-pub fn Journey.way_by(self, to: Int) -> Plan? { routes.quickest_by(@position(), to) }
+pub fn Journey.way_by(self, to: Int) -> Plan? { routes.quickest(@position(), :trail_to(to)) }

@@ -47,38 +47,14 @@ pub spec fn none_is_sooner(from: Position, soonest: Int) -> Bool {
   }
 }
 
-// Returns the open route that reaches the river soonest, or none if no route is open.
-pub fn quickest(from: Position) -> Plan? {
-  claim if result is some(plan) { is_open(from, plan.route, plan.arrival) }
-  claim every route: List<Crossing> {
-    every deadline: Int {
-      if is_open(from, route, deadline) { result is some(plan) and plan.arrival <= deadline }
-    }
-  }
+// Which routes to choose among, by the trail that they begin with.
+pub type Heading = any_trail | trail_to(Int)
 
-  // Asking about the trail that it begins with gives the same route.
-  claim if result is some(plan) and not plan.route.is_empty() {
-    quickest_by(from, plan.route[0].to) == plan
-  }
-
-  claim if result is some(plan) and not plan.route.is_empty() { is_best_on_its_trail(from, plan) }
-
-  for arrival in from.day..=max(from.day, latest_arrival) {
-    if search(from, arrival) is some(route) { return Plan { route, arrival } }
-  }
-
-  prove every route: List<Crossing> {
-    every deadline: Int { not is_open(from, route, deadline) }
-  } by {
-    ends_with_the_season(from, route, deadline)
-  }
-
-  none
+pub spec fn keeps_to(route: [Crossing], heading: Heading) -> Bool {
+  if heading is :trail_to(to) { heads_for(route, to) }
 }
 
-pub spec fn heads_for(route: [Crossing], to: Int) -> Bool {
-  not route.is_empty() and route[0].to == to
-}
+spec fn heads_for(route: [Crossing], to: Int) -> Bool { not route.is_empty() and route[0].to == to }
 
 // Says that no open route that begins with the same trail arrives sooner than `plan`, or on the
 // same day by a first word that's earlier in the alphabet.
@@ -93,30 +69,40 @@ pub spec fn is_best_on_its_trail(from: Position, plan: Plan) -> Bool {
   }
 }
 
-// Returns the best open route that begins with the trail to `to`, or none if no such route is open.
-pub fn quickest_by(from: Position, to: Int) -> Plan? {
+// Returns the open route on this heading that reaches the river soonest, or none if none is open.
+pub fn quickest(from: Position, heading: Heading = :any_trail) -> Plan? {
   claim if result is some(plan) {
-    heads_for(plan.route, to)
-      and is_open(from, plan.route, plan.arrival)
-      and is_best_on_its_trail(from, plan)
-      and search_by(from, to, plan.arrival) == plan.route
+    is_open(from, plan.route, plan.arrival) and keeps_to(plan.route, heading)
   }
 
   claim every route: List<Crossing> {
     every deadline: Int {
-      if is_open(from, route, deadline) and heads_for(route, to) { result is not none }
+      if is_open(from, route, deadline) and keeps_to(route, heading) {
+        result is some(plan) and plan.arrival <= deadline
+      }
     }
   }
 
-  if not from.has_water() or from.is_at_river() { return none }
+  claim if result is some(plan) and not plan.route.is_empty() { is_best_on_its_trail(from, plan) }
+
+  // Many routes can tie, and the claims above don't say which is returned. This one does, for
+  // `same_by_its_trail`.
+  claim if result is some(plan) and not plan.route.is_empty() {
+    search_by(from, plan.route[0].to, plan.arrival) == plan.route
+  }
 
   for arrival in from.day..=max(from.day, latest_arrival) {
-    if search_by(from, to, arrival) is some(route) { return Plan { route, arrival } }
+    found = match heading {
+      :any_trail => search(from, arrival)
+      :trail_to(to) => search_by(from, to, arrival)
+    }
+
+    if found is some(route) { return Plan { route, arrival } }
   }
 
   prove every route: List<Crossing> {
     every deadline: Int {
-      not (is_open(from, route, deadline) and heads_for(route, to))
+      not (is_open(from, route, deadline) and keeps_to(route, heading))
     }
   } by {
     ends_with_the_season(from, route, deadline)
@@ -125,12 +111,23 @@ pub fn quickest_by(from: Position, to: Int) -> Plan? {
   none
 }
 
+// Asking about the trail that a plan begins with gives the very same plan. A saved hint has only
+// its trail, so that's why it comes back as it was.
+pub proof fn same_by_its_trail(from: Position, heading: Heading) {
+  claim if quickest(from, heading) returns some(plan)
+      and not plan.route.is_empty()
+      and quickest(from, :trail_to(plan.route[0].to)) returns again {
+    again == plan
+  }
+}
+
 fn search(from: Position, deadline: Int) -> List<Crossing>? {
   claim if result is some(route) { is_open(from, route, deadline) }
   claim if result is none {
     every route: List<Crossing> { not is_open(from, route, deadline) }
   }
 
+  // Of the routes that tie, it's the one that asking about its trail finds, as `quickest` claims.
   claim if result is some(route) and not route.is_empty() {
     search_by(from, route[0].to, deadline) == route
   }
@@ -160,7 +157,6 @@ fn search(from: Position, deadline: Int) -> List<Crossing>? {
 
 // Looks only at the routes that begin with the trail to `to`.
 fn search_by(from: Position, to: Int, deadline: Int) -> List<Crossing>? {
-  proved require from.has_water() and not from.is_at_river()
   claim if result is some(found) { is_open(from, found, deadline) and heads_for(found, to) }
 
   claim every route: List<Crossing> {
@@ -169,6 +165,7 @@ fn search_by(from: Position, to: Int, deadline: Int) -> List<Crossing>? {
     }
   }
 
+  if not from.has_water() or from.is_at_river() { return none }
   days = try from.terrain.trail_days(from.at, to)
 
   // If the herd couldn't go on even after a free crossing, there's no need to try each word.

@@ -43,25 +43,26 @@ test "a word is saved for the trail that has no other" {
 
 test "the route by a given trail may be slower than the quickest, or closed" {
   var terrain = small_terrain()
-  expect quickest_by(Position { terrain }, each(dogs, small_river, trees, -1, 4)) is none
+  expect quickest(Position { terrain }, :trail_to(each(dogs, small_river, trees, -1, 4))) is none
   terrain.waterholes[dogs].last_day = 3
-  expect quickest_by(Position { terrain }, dogs)?.arrival == 5
-  expect quickest_by(Position { terrain }, luggage)?.arrival == 4
-  expect quickest_by(Position { terrain, spent: ["box", "case", "key", "trunk"] }, luggage) is none
+  expect quickest(Position { terrain }, :trail_to(dogs))?.arrival == 5
+  expect quickest(Position { terrain }, :trail_to(luggage))?.arrival == 4
+  expect quickest(Position { terrain, spent: ["box", "case", "key", "trunk"] }, :trail_to(luggage))
+    is none
 }
 
 test "no trail leads on from a dry pool or the river" {
   var terrain = small_terrain()
-  expect quickest_by(Position { terrain, at: dogs, day: 2 }, small_river)?.arrival == 4
-  expect quickest_by(Position { terrain, at: dogs, day: 3 }, small_river) is none
+  expect quickest(Position { terrain, at: dogs, day: 2 }, :trail_to(small_river))?.arrival == 4
+  expect quickest(Position { terrain, at: dogs, day: 3 }, :trail_to(small_river)) is none
   terrain.waterholes[dogs].last_day = 9
-  expect quickest_by(Position { terrain, at: small_river }, dogs) is none
+  expect quickest(Position { terrain, at: small_river }, :trail_to(dogs)) is none
 }
 
 test "the route by a given trail may turn back, on another word" {
   var terrain = small_terrain()
   terrain.waterholes[dogs].last_day = 9
-  plan = quickest_by(Position { terrain, at: luggage, day: 1, spent: ["box"] }, trees)
+  plan = quickest(Position { terrain, at: luggage, day: 1, spent: ["box"] }, :trail_to(trees))
     else panic("no route")
   expect plan.route.map(crossing => crossing.to) == [trees, luggage, dogs, small_river]
   expect plan.route[..2].map(crossing => crossing.word) == ["case", "key"] and plan.arrival == 6
@@ -77,7 +78,8 @@ test "a given trail's first word is passed over if the quickest way on needs it"
 
   for (spent, word, arrival) in [(0, "order", 2), (1, "subject", 2), (2, "seal", 3)] {
     words: List<Text> = ["order", "subject"]
-    plan = quickest_by(Position { terrain, spent: words[..spent] }, 1) else panic("no route")
+    plan =
+      quickest(Position { terrain, spent: words[..spent] }, :trail_to(1)) else panic("no route")
     expect plan.route[0].word == word and plan.arrival == arrival
   }
 }
