@@ -1,13 +1,13 @@
 // What's saved of a game. Its crossings are made again on loading, so a save can't break the rules.
 import json { Json }
-import ./game { Game, HintDepth }
-import ./generator { generate }
+import ./game { Game, HintDepth, HintRequest }
 import ./journey { Journey, goes_on }
 import ./land { Land }
 import ./seasons { LandId }
 import ./terrain { Crossing }
 
-// `hint_to` is where the hint's trail leads. An older save lacks it, and means the quickest route.
+// `land` is read only from an old save, whose key names no land. It's still written with every
+// journey, so that what's stored keeps one form.
 pub data Bookmark {
   land: LandId = LandId {},
   crossings: List<Crossing> = [],
@@ -46,7 +46,12 @@ pub fn Bookmark.new(land: LandId, game: Game) -> Bookmark {
   }
 }
 
-pub fn Bookmark.resume(self) -> Game { @resume_in(generate(@land)) }
+fn Bookmark.hint_request(self) -> HintRequest? {
+  depth = try @hint
+
+  // An older page saved no trail, since its hints were all along the quickest route.
+  HintRequest { heading: if @hint_to is some(to) { :trail_to(to) } else { :any_trail }, depth }
+}
 
 // If the rules refuse a saved crossing, the land starts afresh.
 pub fn Bookmark.resume_in(self, take land: Land) -> Game {
@@ -57,7 +62,7 @@ pub fn Bookmark.resume_in(self, take land: Land) -> Game {
 
   var journey = Journey(land)
   journey.follow(@crossings) catch _ { return Game(journey.land) }
-  Game.resumed(journey, @named, @was_helped, @hint, @hint_to)
+  Game.resumed(journey, @named, @was_helped, @hint_request())
 }
 
 // Only the order in which the places were named may differ.

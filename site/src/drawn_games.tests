@@ -159,7 +159,7 @@ fn closed_trail(game: Game, move: Move) -> Int? {
   :ask(some(place)) = move else return none
   journey = game.journey
   is_near = journey.land.terrain.neighbors(journey.at).has(place)
-  if is_near and journey.way_by(place) is none { place } else { none }
+  if is_near and journey.way(:trail_to(place)) is none { place } else { none }
 }
 
 fn reply_to_asking(game: Game, closed: Int?) -> Text {

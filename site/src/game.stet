@@ -3,7 +3,7 @@ import json { Json }
 import ./journey { Journey }
 import ./land { Land }
 import ./lexicon { is_listed, normalize }
-import ./routes { Plan, Position, after, is_best_on_its_trail, is_open, none_is_sooner }
+import ./routes { Heading, Plan, Position, after, is_best_on_its_trail, is_open, none_is_sooner }
 import ./terrain { Crossing, start }
 
 // Each hint about one trail tells more than the last.
@@ -21,11 +21,13 @@ pub fn Hint.word_given(self) -> Text? {
   if @depth == :direction { none } else { @next_crossing().word }
 }
 
-// The hint is about the trail to `to`, or else the quickest route. Returns none if the herd has
-// arrived, or has no way on by that trail.
-fn hint_for(journey: Journey, to: Int?, depth: HintDepth) -> Hint? {
-  plan = try if to is some(place) { journey.way_by(place) } else { journey.way_on() }
-  if plan.route.is_empty() { none } else { Hint { plan, depth } }
+// All that it takes to work a hint out.
+pub data HintRequest { heading: Heading, depth: HintDepth }
+
+// Returns none if the herd has arrived, or has no way on by that heading.
+fn hint_for(journey: Journey, request: HintRequest) -> Hint? {
+  plan = try journey.way(request.heading)
+  if plan.route.is_empty() { none } else { Hint { plan, depth: request.depth } }
 }
 
 // `named` has the places whose subjects are shown.
@@ -46,7 +48,7 @@ pub type Game {
       and is_best_on_its_trail(@journey.position(), hint.plan)
   }
   // A hint can be worked out again from its trail and depth, so that's all that a bookmark keeps.
-  claim if @hint is some(hint) and @journey.way_by(hint.next_crossing().to) returns way {
+  claim if @hint is some(hint) and @journey.way(:trail_to(hint.next_crossing().to)) returns way {
     way == hint.plan
   }
   // No hint is free.
@@ -60,6 +62,11 @@ pub spec fn needs_no_guess(journey: Journey, place: Int) -> Bool {
     or journey.stops.has(place)
 }
 
+fn places_known(journey: Journey) -> List<Int> {
+  terrain = journey.land.terrain
+  terrain.neighbors(start) + [terrain.river()] + journey.stops
+}
+
 pub fn Game.new(land: Land) -> Game {
   claim identical(result.journey, Journey(land)) and result.hint is none and not result.was_helped
 
@@ -71,21 +78,27 @@ pub fn Game.new(land: Land) -> Game {
         or place == land.terrain.river())
   }
 
-  Game.resumed(Journey(land), [], false, none, none)
+  journey = Journey(land)
+  Game { named: Set.of(places_known(journey)), journey }
 }
 
+// `asked` is the hint that was showing, which is worked out afresh.
 pub fn Game.resumed(
   take journey: Journey,
   named: [Int],
   was_helped: Bool,
-  depth: HintDepth?,
-  hint_to: Int?,
+  asked: HintRequest?,
 ) -> Game {
   claim identical(result.journey, journey) and result.was_helped == was_helped
 
-  spec way = if hint_to is some(to) { (old journey).way_by(to) } else { (old journey).way_on() }
+  spec way = if asked is some(request) { (old journey).way(request.heading) } else { none }
   claim result.hint?.depth
-    == if was_helped and way is some(plan) and not plan.route.is_empty() { depth } else { none }
+    == if was_helped and way is some(plan) and not plan.route.is_empty() {
+      asked?.depth
+    } else {
+      none
+    }
+
   claim if result.hint is some(hint) and way is some(plan) {
     hint.next_crossing().to == plan.route[0].to and hint.plan.arrival == plan.arrival
   }
@@ -94,9 +107,8 @@ pub fn Game.resumed(
     result.named.has(place) == (named.has(place) or needs_no_guess(journey, place))
   }
 
-  near = journey.land.terrain.neighbors(start) + [journey.land.terrain.river()] + journey.stops
-  hint = if was_helped and depth is some(asked) { hint_for(journey, hint_to, asked) } else { none }
-  Game { journey, named: Set.of(near + named), hint, was_helped }
+  hint = if was_helped and asked is some(request) { hint_for(journey, request) } else { none }
+  Game { named: Set.of(places_known(journey) + named), journey, hint, was_helped }
 }
 
 // The herd learns a place's subject by getting there.
@@ -149,18 +161,18 @@ pub fn Game.guess(edit self, place: Int, typed: Str) -> Bool {
   is_right
 }
 
-// Where the trail that the next hint is about leads, or none if she's to choose it.
-fn Game.next_hint_to(self, picked: Int?) -> Int? {
+// The next hint is about the picked trail, or else the showing hint's, or else she chooses.
+fn Game.next_heading(self, picked: Int?) -> Heading {
   if picked is some(place) and @journey.land.terrain.trail_days(@journey.at, place) is not none {
-    return place
+    return :trail_to(place)
   }
 
-  @hint?.next_crossing().to
+  if @hint is some(hint) { :trail_to(hint.next_crossing().to) } else { :any_trail }
 }
 
 pub fn Game.next_hint_depth(self, picked: Int?) -> HintDepth {
   hint = @hint else return :direction
-  if @next_hint_to(picked) != hint.next_crossing().to { return :direction }
+  if @next_heading(picked) != :trail_to(hint.next_crossing().to) { return :direction }
   if hint.depth == :direction { :riddle } else { :answer }
 }
 
@@ -215,7 +227,8 @@ pub fn Game.ask_for_hint(edit self, picked: Int?) -> Bool {
   // Asking costs the third star, or the hint that was showing, only if there's a hint to give.
   claim if not result { identical(self, old self) }
 
-  hint = hint_for(@journey, @next_hint_to(picked), @next_hint_depth(picked)) else return false
+  request = HintRequest { heading: @next_heading(picked), depth: @next_hint_depth(picked) }
+  hint = hint_for(@journey, request) else return false
   @hint = hint
   @was_helped = true
   true

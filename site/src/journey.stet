@@ -1,7 +1,7 @@
 // One walk across a land, and the rule that decides each crossing.
 import ./land { Land }
 import ./lexicon { is_listed }
-import ./routes { Plan, Position, is_open, none_is_sooner }
+import ./routes { Heading, Plan, Position, is_open, none_is_sooner }
 import ./terrain { Crossing, Terrain, Trail, start }
 
 pub type Refusal = journey_over | no_trail | not_listed | already_used
@@ -157,7 +157,7 @@ pub fn Journey.follow(edit self, route: [Crossing]) {
   @follow(route[1..])
 }
 
-// The route that a hint points along if no trail has been picked.
+// The quickest open route from here, by any trail.
 pub fn Journey.way_on(self) -> Plan? {
   claim if result is some(plan) {
     is_open(@position(), plan.route, plan.arrival) and none_is_sooner(@position(), plan.arrival)
@@ -170,8 +170,8 @@ pub fn Journey.way_on(self) -> Plan? {
     }
   }
 
-  routes.quickest(@position())
+  @way(:any_trail)
 }
 
-// The route that a hint about the trail to `to` points along.
-pub fn Journey.way_by(self, to: Int) -> Plan? { routes.quickest(@position(), :trail_to(to)) }
+// The route that a hint on this heading points along.
+pub fn Journey.way(self, heading: Heading) -> Plan? { routes.quickest(@position(), heading) }

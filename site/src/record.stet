@@ -108,6 +108,8 @@ pub fn Record.merge(edit self, id: LandId, news: Chapter) {
   }
 }
 
+// The land is the one that the bookmark is kept under. Its own `land` could only disagree through
+// damage, which mustn't reach another land.
 pub fn Record.resume(self, id: LandId) -> Game {
   (@chapter(id).bookmark else Bookmark {}).resume_in(generate(id))
 }

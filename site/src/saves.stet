@@ -2,6 +2,7 @@
 import ./backlog { Backlog }
 import ./bookmark { Bookmark }
 import ./game { Game }
+import ./generator { generate }
 import ./memory { Memory }
 import ./record { Record }
 import ./seasons { LandId }
@@ -27,10 +28,10 @@ pub fn Saves.open(old_save: Bookmark?) -> Saves {
   saves
 }
 
-// Moves an old save into the record.
+// Moves an old save into the record. Only its own text says which land it's in.
 pub fn Saves.adopt(edit self, old_save: Bookmark) {
   @shelf.note_old_save()
-  _ = @keep(old_save.land, old_save.resume())
+  _ = @keep(old_save.land, old_save.resume_in(generate(old_save.land)))
 }
 
 // The word is stored by the next `keep` that has room.

@@ -3,6 +3,7 @@ import json
 import test_tabs { BrowserTab, css, open_tab, role }
 import ../bookmark { Bookmark }
 import ../game { Game }
+import ../generator { generate }
 import ../seasons { LandId, Season }
 import ./drawn { Move }
 import ./places { army, dogs, farms, houses, luggage, money, river, ships }
@@ -97,7 +98,8 @@ pub fn save_warnings(tab: BrowserTab) -> Int {
 
 pub fn expect_saved(tab: BrowserTab, id: LandId, game: Game) {
   text = tab.stored(:local, "journey/{id.season.name}/{id.number}") else ""
-  expect json.decode<Bookmark>(text).resume() == game
+  saved = json.decode<Bookmark>(text)
+  expect saved.land == id and saved.resume_in(generate(id)) == game
 }
 
 pub fn text_of(tab: BrowserTab, selector: Str) -> Text { tab.texts(css(selector)).join(" | ") }
