@@ -3,7 +3,7 @@ import widgets/dialog { Dialog }
 import ./play
 import ./seasons { LandId, LandNumber, Season, land_count }
 import ./tiles { Tiles }
-import ./wording { stars }
+import ./wording { stars_text }
 
 pub view Atlas(on.close) {
   var season = play.land_id.season
@@ -32,7 +32,7 @@ pub view Atlas(on.close) {
             <b>{choice.title}</b>
             <small>"{choice.columns().sum() - 1} pools"</small>
             <span class="total">
-              "{total.lands} of {land_count} lands, " <span>{stars(total.stars)}</span>
+              "{total.lands} of {land_count} lands, " <span>{stars_text(total.stars)}</span>
             </span>
           </button>
         }

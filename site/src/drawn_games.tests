@@ -113,7 +113,7 @@ fn expect_panel(tab: BrowserTab, game: Game, given: [Text]) {
   journey = game.journey
   expect text_of(tab, "#day") == "Day {journey.day}"
   expect text_of(tab, ".journal h3") == journey.spent.join(" | ").upper_ascii()
-  expect text_of(tab, ".earned") == game.stars(given).map(star => star.title).join(" | ")
+  expect text_of(tab, ".earned") == game.earned_stars(given).map(star => star.title).join(" | ")
   expect (tab.count(css("#hint")) == 1)
     == (journey.stage() == :walking and journey.way_on() is not none)
   expect_warning(tab, game)

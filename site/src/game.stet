@@ -270,7 +270,7 @@ pub fn Game.spent_among(self, given: [Text]) -> List<Text> {
 }
 
 // `given` has every word that she has ever given in this land.
-pub fn Game.stars(self, given: [Text]) -> List<Star> {
+pub fn Game.earned_stars(self, given: [Text]) -> List<Star> {
   spec has_arrived = @journey.at == @journey.land.terrain.river()
   claim result.has(:arrived) == has_arrived
   claim result.has(:unaided)

@@ -48,7 +48,7 @@ spec fn differ_only_in(a: Record, b: Record, id: LandId) -> Bool {
 // Notes where a game in this land has got to, and returns whether that's a new best.
 pub fn Record.keep(edit self, id: LandId, game: Game) -> Bool {
   spec was = old @chapter(id).best
-  spec stars = game.stars(old @chapter(id).given).size
+  spec stars = game.earned_stars(old @chapter(id).given).size
   spec days = game.journey.day
   claim differ_only_in(old self, self, id)
   claim @chapter(id).bookmark == Bookmark(id, game)
@@ -78,7 +78,7 @@ pub fn Record.keep(edit self, id: LandId, game: Game) -> Bool {
   }
 
   known = @chapter(id)
-  earned = game.stars(known.given)
+  earned = game.earned_stars(known.given)
   var news = Chapter { bookmark: Bookmark(id, game) }
   if not earned.is_empty() {
     news.best = Score { stars: earned.size, days: game.journey.day }
@@ -132,12 +132,12 @@ pub fn Record.is_under_way(self, id: LandId) -> Bool {
 }
 
 // A land with no best has 0.
-pub fn Record.stars(self, id: LandId) -> Int { @chapter(id).best?.stars else 0 }
+pub fn Record.star_count(self, id: LandId) -> Int { @chapter(id).best?.stars else 0 }
 
 pub data Total { lands: Int, stars: Int }
 
 pub fn Record.total(self, season: Season) -> Total {
-  stars = List.filled_by(land_count, i => @stars(LandId { season, number: i + 1 }))
+  stars = List.filled_by(land_count, i => @star_count(LandId { season, number: i + 1 }))
   Total { lands: stars.count(count => count > 0), stars: stars.sum() }
 }
 
@@ -161,18 +161,18 @@ pub fn Record.next_land(self, from: LandId) -> LandId {
 // Returns the first of the season's other lands that has fewer stars than this.
 fn Record.first_after(self, from: LandId, stars: Int) -> LandId? {
   claim if result is some(id) {
-    id.season == from.season and id != from and @stars(id) < stars
+    id.season == from.season and id != from and @star_count(id) < stars
   }
 
   claim every other: LandId {
-    if other.season == from.season and other != from and @stars(other) < stars {
+    if other.season == from.season and other != from and @star_count(other) < stars {
       result is some(id) and distance(from, id) <= distance(from, other)
     }
   }
 
   for step in 1..land_count {
     id = LandId { season: from.season, number: (from.number + step - 1) % land_count + 1 }
-    if @stars(id) < stars { return id }
+    if @star_count(id) < stars { return id }
   }
 
   none

@@ -42,7 +42,7 @@ pub view Tiles(season: Season, on.pick: LandNumber) {
 
 // A land with a best is drawn as a pool with water in it.
 view Tile(id: LandId, on.pick) {
-  live stars = play.record.stars(id)
+  live stars = play.record.star_count(id)
   live is_under_way = play.record.is_under_way(id)
 
   <button
@@ -51,7 +51,7 @@ view Tile(id: LandId, on.pick) {
     class="plain tile"
     class.crossed={@stars > 0}
     aria-current={id == play.land_id}
-    aria-label="Land {id.number}, {wording.stars(@stars)}{if @is_under_way { ", under way" } else { "" }}"
+    aria-label="Land {id.number}, {wording.stars_text(@stars)}{if @is_under_way { ", under way" } else { "" }}"
     on.click={on.pick()}
   >
     <b>{id.number}</b>

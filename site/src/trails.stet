@@ -1,7 +1,7 @@
 // One trail on the map.
 import ./play
 import ./terrain { Trail, Waterhole }
-import ./wording { days, place_name }
+import ./wording { days_text, place_name }
 
 // The longer a trail takes, the more it winds. It bends equally each way, so it always passes
 // through the point halfway between its ends.
@@ -27,7 +27,7 @@ pub view TrailLine(trail: Trail) {
     class.hinted={@is_hinted}
     class.walked={play.journey.last_word_on(trail) is not none}
     role="img"
-    aria-label="{@ends}: {days(trail.days)}"
+    aria-label="{@ends}: {days_text(trail.days)}"
   >
     <path class="dust" d={@path}/>
     <path class="steps" d={@path}/>

@@ -7,9 +7,9 @@ import ./subjects { names_too_many }
 
 part secrecy
 
-pub fn days(count: Int) -> Text { count.with_noun("day", "days") }
+pub fn days_text(count: Int) -> Text { count.with_noun("day", "days") }
 
-pub fn stars(count: Int) -> Text { count.with_noun("star", "stars") }
+pub fn stars_text(count: Int) -> Text { count.with_noun("star", "stars") }
 
 // A hidden place goes by its sample words.
 pub fn place_name(game: Game, place: Int) -> Text {
@@ -21,7 +21,7 @@ pub fn water_left(game: Game, place: Int) -> Text {
   terrain = game.journey.land.terrain
   if place == terrain.river() { return "never dries" }
   left = terrain.waterholes[place].last_day - game.journey.day
-  if left < 0 { "dry" } else if left == 0 { "last day" } else { "{days(left)} left" }
+  if left < 0 { "dry" } else if left == 0 { "last day" } else { "{days_text(left)} left" }
 }
 
 // Gives "T _ _ _ _" for "trunk".
@@ -32,9 +32,9 @@ pub fn blanks(word: Str) -> Text {
 pub fn outlook(game: Game, place: Int) -> Text {
   journey = game.journey
   length = journey.land.terrain.trail_days(journey.at, place) else return "No trail from here"
-  if place == journey.land.terrain.river() { return "{days(length)} to the river" }
+  if place == journey.land.terrain.river() { return "{days_text(length)} to the river" }
   water = if journey.would_find_water(place) { "water" } else { "dry" }
-  "{days(length)} away, {water} when we arrive"
+  "{days_text(length)} away, {water} when we arrive"
 }
 
 // A hint has been paid for, so she goes on saying it until the herd walks.
