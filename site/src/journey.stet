@@ -175,3 +175,6 @@ pub fn Journey.way_on(self) -> Plan? {
 
 // The route that a hint on this heading points along.
 pub fn Journey.way(self, heading: Heading) -> Plan? { routes.quickest(@position(), heading) }
+
+// Says that no route to the river is open any more.
+pub fn Journey.is_cut_off(self) -> Bool { @way_on() is none }

@@ -33,7 +33,7 @@ pub live remembered = @saves.memory.words
 pub live chapter = @record.chapter(@land_id)
 pub live journey = @game.journey
 pub live terrain = @journey.land.terrain
-pub live is_cut_off = @journey.way_on() is none
+pub live is_cut_off = @journey.is_cut_off()
 pub live needs_save_warning = @saves.backlog.needs_warning
 
 // A tab that the browser has frozen doesn't hear of another's saves.

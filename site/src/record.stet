@@ -171,7 +171,7 @@ fn Record.first_after(self, from: LandId, stars: Int) -> LandId? {
   }
 
   for step in 1..land_count {
-    id = LandId { season: from.season, number: (from.number + step - 1) % land_count + 1 }
+    id = from.next(steps: step)
     if @star_count(id) < stars { return id }
   }
 

@@ -28,7 +28,10 @@ pub type LandNumber = Int where 1 <= it <= land_count
 pub data LandId { season: Season = :early, number: LandNumber = 1 }
 LandId is Json { is_saved = true }
 
-pub fn LandId.next(self) -> LandId { LandId { season: @season, number: @number % land_count + 1 } }
+// The land that's `steps` further on in the same season, going round from the last to the first.
+pub fn LandId.next(self, steps: Size = 1) -> LandId {
+  LandId { season: @season, number: (@number + steps - 1) % land_count + 1 }
+}
 
 pub fn LandId.harder(self) -> LandId? {
   LandId { season: try Season.all.get(Int(@season) + 1), number: @number }

@@ -49,7 +49,7 @@ pub fn right_guess(game: Game, place: Int) -> Text {
   }
 
   cheer = "{place_name(game, place)}, of course! It all comes back to me."
-  if game.hint is none and game.journey.way_on() is not none { return cheer }
+  if game.hint is none and not game.journey.is_cut_off() { return cheer }
   "{cheer}\n{remark(game)}"
 }
 
@@ -67,7 +67,7 @@ fn situation(game: Game) -> Text {
   match journey.stage() {
     :arrived => "{word}! Smell that, little ones? It is the river."
     :stranded => "{word} was a good word, but there is only dust here."
-    :walking if journey.way_on() is none =>
+    :walking if journey.is_cut_off() =>
       "{word} brought us to water, but I know no way from here to the river in time."
     :walking => "{word}! Yes, that is the way. I remember this place: {here}."
   }
