@@ -181,7 +181,8 @@ in site/src.
 | Saving | saves, shelf, backlog, memory |
 | State and sentences | play, wording, secrecy |
 | The map | map, scenery, trails, pool, herd, emblems |
-| The rest of the page | app, panel, crossing, guessing, ending, journal, atlas, tiles, memory_sheet |
+| The rest of the page | app, panel, crossing, guessing, ending, atlas, tiles |
+| Lists of words | journal, memory_sheet, definition |
 
 To add a word, add a line to meanings.txt, in alphabetical order. Its meanings mustn't use the word
 or any name of its subjects. Lands are made from the table, so a new word can change them and fail

@@ -14,6 +14,7 @@
   --water: #8ed3d8;
   --deep-water: #14606f;
   --hint: #6a3aa0;
+  --definition-rule: 1px solid #e6d3a8;
 }
 
 body, .page, dialog { background: var(--paper); color: var(--ink) }

@@ -1,5 +1,6 @@
 // The dialog that lists the words in her memory, with all of their meanings.
 import widgets/dialog { Sheet }
+import ./definition { Definition }
 import ./lexicon { entries }
 import ./play
 
@@ -16,12 +17,7 @@ pub view MemorySheet(on.close) {
       <p class="muted">"Each word that you cross on is kept here, with all of its meanings."</p>
     }
     for entry in @found key entry.word {
-      <article>
-        <h3>{entry.word.upper_ascii()}</h3>
-        for sense in entry.senses key sense.subject {
-          <p><b>"{sense.subject.title}: "</b>{sense.meaning}</p>
-        }
-      </article>
+      <article><Definition word={entry.word} senses={entry.senses}/></article>
     }
   </Sheet>
 }
