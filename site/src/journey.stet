@@ -2,13 +2,15 @@
 import ./land { Land }
 import ./lexicon { is_listed }
 import ./routes { Heading, Plan, Position, is_open, none_is_sooner }
-import ./terrain { Crossing, Terrain, Trail, start }
+import ./terrain { Crossing, Terrain, Trail, longest_trail, start }
 
 pub type Refusal = journey_over | no_trail | not_listed | already_used
 pub type Stage = walking | arrived | stranded
 
 // The day on which a herd gets to `stops[count]`.
 pub spec fn day_after(terrain: Terrain, stops: [Int], count: Int) -> Int {
+  claim 0 <= result <= longest_trail * max(count, 0)
+
   if count <= 0 or count >= stops.size { return 0 }
   day_after(terrain, stops, count - 1) + (terrain.trail_days(stops[count - 1], stops[count]) else 0)
 }
@@ -51,6 +53,12 @@ pub fn Journey.new(land: Land) -> Journey {
 }
 
 pub fn Journey.position(self) -> Position {
+  // The search and the claims about it both start from this.
+  claim identical(result.terrain, @land.terrain)
+    and result.at == @at
+    and result.day == @day
+    and result.spent == @spent
+
   Position { terrain: @land.terrain, at: @at, day: @day, spent: @spent }
 }
 

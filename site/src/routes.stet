@@ -165,8 +165,8 @@ fn search_by(from: Position, to: Int, deadline: Int) -> List<Crossing>? {
     }
   }
 
-  if not from.has_water() or from.is_at_river() { return none }
   days = try from.terrain.trail_days(from.at, to)
+  if not from.has_water() or from.is_at_river() { return none }
 
   // If the herd couldn't go on even after a free crossing, there's no need to try each word.
   there = Position { ..from, at: to, day: from.day + days }
