@@ -28,7 +28,7 @@ tested.** A mark covers just the sentence before it.
 
 - A walking herd's crossing is accepted exactly when it follows a trail, and its word is listed
   under both subjects and hasn't been used on this journey. ✓ It takes the trail's days, and a
-  refusal changes nothing. ✓
+  refusal changes nothing. ✓ The map shows each trail's days as a number on it.
 - Only case and surrounding spaces are ignored. A plural is refused, with a nudge.
 - A pool with "2 days left" still has water after a walk of 2 days. A good word to a dry pool is
   accepted, and strands the herd exactly when the pool was forecast to be dry. ✓ The page warns you
@@ -74,6 +74,7 @@ tested.** A mark covers just the sentence before it.
   and asking about another replaces the hint and begins at the first. ✓ Otherwise a hint stays until
   the herd walks or you start over.
 - The word of a riddle or of the third step, and no other, is *given* in that land for good. ✓
+  It's still accepted.
 
 ### Stars and lands
 
@@ -95,9 +96,9 @@ tested.** A mark covers just the sentence before it.
 - Every open tab follows one game, and shares the saves. Of two tabs' bests, the better is kept. ✓
 - "Her memory" collects the word of each accepted crossing, and no refused word. ✓ Neither saving
   nor loading takes a word out of a tab's memory. ✓
-- The page stores nothing except by saving a move. ✓ If the browser refuses, the panel has one
-  warning for as long as anything is unsaved. That tab tries again with its next crossing, right
-  guess, hint, start over or change of land.
+- The page stores nothing except through the one function that saves a move. ✓ If the browser
+  refuses, the panel has one warning for as long as anything is unsaved. That tab tries again with
+  its next crossing, right guess, hint, start over or change of land.
 - A journey that's damaged or no longer fits restarts only its own land, whose best and given words
   stay. A tab that's open when her memory is damaged saves its words again with its next move.
 - An *old save*, from when the page kept a single journey, is moved to its land, where an older page
@@ -134,7 +135,7 @@ tested.** A mark covers just the sentence before it.
   the third star. A damaged memory starts again from nothing, unless an open tab saves it first.
 - A stored best is taken on trust, since it has to outlast its journey.
 - With all 1,500 lands played, opening the page or "Choose a land" took up to 0.9 s on a four-core
-  machine, and a move about 0.1 s. A slower processor takes longer.
+  machine, and a move up to 0.1 s. A slower processor takes longer.
 
 ## What's proved
 
@@ -183,6 +184,10 @@ in site/src.
 | The map | map, scenery, trails, pool, herd, emblems |
 | The rest of the page | app, panel, crossing, guessing, ending, atlas, tiles |
 | Lists of words | journal, memory_sheet, definition |
+
+A module's tests are beside it, in a .tests file of the same name. The tests that go across modules
+are named for their subject: hints, hints_in_view, tabs, full_storage, old_saves, drawn_games and
+drawn_record. What they share is in test_helpers.
 
 To add a word, add a line to meanings.txt, in alphabetical order. Its meanings mustn't use the word
 or any name of its subjects. Lands are made from the table, so a new word can change them and fail
