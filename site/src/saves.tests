@@ -114,6 +114,7 @@ test "a saved hint keeps to its trail, and is dropped if there's no such trail" 
   expect text_of(tab, ".earned") == "Reached the river | By the quickest route"
 }
 
+// This tries the key of an old save, "journey", as well.
 test "a journey goes on if its save is erased or damaged meanwhile" {
   tab = open_tab("/")
   walk(tab, luggage, "trunk")
@@ -123,6 +124,7 @@ test "a journey goes on if its save is erased or damaged meanwhile" {
   expect text_of(tab, ".journal h3") == "TRUNK | KIT"
 }
 
+// This tries the key of an old save, "journey", as well.
 test "a save that's damaged or breaks the rules starts afresh" {
   tab = open_tab("/")
   tab.store(

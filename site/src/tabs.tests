@@ -30,6 +30,7 @@ test "a tab that was left open doesn't wipe out the journey that went on in anot
   expect text_of(forgotten, "#atlas") == "The dry months, land 1"
 }
 
+// This tries the key of an old save, "journey", as well.
 test "a tab that slept through another's moves catches up when it's shown" {
   tab = open_tab("/")
   tab.hide()
